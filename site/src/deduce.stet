@@ -1,0 +1,128 @@
+// Solves a slab as a person would, by steps that each have a reason and never by guessing.
+import ./cell { Cell }
+import ./clues { Clues }
+import ./knowledge { Finding, Knowledge }
+import ./stretch { Stretch, stretches }
+import ./syrup { can_split }
+
+pub type Reason =
+  // Syrup drips from these cells into the puddles.
+  | drips
+  // A stretch gains syrup, and only one cell could have sent it.
+  | gained(stretch: Stretch, source: Cell)
+  // A stretch loses syrup, and only one cell could have taken it.
+  | lost(stretch: Stretch, drain: Cell)
+  // A stretch of pastry adds up already, so there are no more nuts beside it.
+  | balanced(stretch: Stretch)
+  // A nut at `source` would send a stretch of pastry more than it gains.
+  | floods(stretch: Stretch, source: Cell, arriving: Int)
+  // An amount is followed up or down its column.
+  | rises(from: Cell, drops: Int, joining: Int)
+  | sinks(into: Cell, drops: Int, joining: Int)
+  // No nut touches another, and none is in the dry cell under another.
+  | crowded(nut: Cell)
+  // The syrup that arrives here is odd, or there isn't any.
+  | unsplittable(cell: Cell, arriving: Int)
+
+pub data Step { reason: Reason, findings: List<Finding> }
+
+// Every step that can be taken now. Those that find a nut come early, and the search goes from the
+// puddles upward.
+pub fn steps(known: Knowledge) -> List<Step> {
+  runs = stretches(known)
+  cells = known.shape.cells().reversed()
+  var found: List<Step> = [drips(known)]
+  found += runs.filter_map(stretch => gained(known, stretch))
+  found += runs.filter_map(stretch => lost(known, stretch))
+  found += runs.filter_map(stretch => balanced(known, stretch))
+  found += cells.filter_map(cell => crowded(known, cell))
+  found += cells.filter_map(cell => rises(known, cell))
+  found += cells.filter_map(cell => unsplittable(known, cell))
+  found += runs.filter_map(stretch => floods(known, stretch))
+  found += cells.filter_map(cell => sinks(known, cell))
+  found.retain(step => not step.findings.is_empty())
+  found
+}
+
+// Takes steps until there are none left.
+pub fn solve(clues: Clues) -> Knowledge {
+  var known = Knowledge(clues)
+  loop {
+    findings = steps(known).flat_map(step => step.findings)
+    if findings.is_empty() { return known }
+    for finding in findings { known.learn(finding.cell, finding.fact) }
+  }
+}
+
+fn rule_out(known: Knowledge, cells: [Cell], reason: Reason) -> Step {
+  open = cells.filter(cell => known.is_open(cell))
+  Step { reason, findings: open.map(cell => Finding { cell, fact: :pastry }) }
+}
+
+fn drips(known: Knowledge) -> Step {
+  lowest = known.shape.cells().filter(cell => cell.row == known.shape.rows - 1)
+  rule_out(known, lowest.filter(cell => known.amount(cell) != 0), :drips)
+}
+
+fn gained(known: Knowledge, stretch: Stretch) -> Step? {
+  [source] = stretch.sources else return none
+  if stretch.surplus() <= 0 { return none }
+
+  var findings = List<Finding>()
+  if known.is_open(source) { findings.push(Finding { cell: source, fact: :nut }) }
+
+  // If the stretch loses nothing, then its surplus is exactly half of what the nut split.
+  if stretch.drains.is_empty() and known.amount(source.above()) is none {
+    findings.push(Finding { cell: source.above(), fact: :holds(2 * stretch.surplus()) })
+  }
+
+  Step { reason: :gained(stretch, source), findings }
+}
+
+fn lost(known: Knowledge, stretch: Stretch) -> Step? {
+  [drain] = stretch.drains else return none
+  if stretch.surplus() >= 0 or not known.is_open(drain) { return none }
+  Step { reason: :lost(stretch, drain), findings: [Finding { cell: drain, fact: :nut }] }
+}
+
+fn balanced(known: Knowledge, stretch: Stretch) -> Step? {
+  if stretch.surplus() != 0 or not stretch.drains.is_empty() { return none }
+  rule_out(known, stretch.sources, :balanced(stretch))
+}
+
+fn floods(known: Knowledge, stretch: Stretch) -> Step? {
+  if not stretch.drains.is_empty() { return none }
+  for source in stretch.sources {
+    arriving = known.amount(source.above()) else continue
+    if arriving > 2 * stretch.surplus() {
+      return rule_out(known, [source], :floods(stretch, source, arriving))
+    }
+  }
+
+  none
+}
+
+fn crowded(known: Knowledge, cell: Cell) -> Step? {
+  if known.shade(cell) != :nut { return none }
+  rule_out(known, [cell.above(), cell.left(), cell.right(), cell.below()], :crowded(cell))
+}
+
+fn unsplittable(known: Knowledge, cell: Cell) -> Step? {
+  arriving = try known.amount(cell.above())
+  if can_split(arriving) { return none }
+  rule_out(known, [cell], :unsplittable(cell, arriving))
+}
+
+fn rises(known: Knowledge, cell: Cell) -> Step? {
+  if known.shade(cell) != :pastry or known.amount(cell.above()) is not none { return none }
+  (drops, joining) = (try known.amount(cell), try known.joining(cell))
+  finding = Finding { cell: cell.above(), fact: :holds(drops - joining) }
+  Step { reason: :rises(cell, drops, joining), findings: [finding] }
+}
+
+fn sinks(known: Knowledge, cell: Cell) -> Step? {
+  if known.shade(cell) != :pastry or known.amount(cell) is not none { return none }
+  (drops, joining) = (try known.amount(cell.above()), try known.joining(cell))
+  finding = Finding { cell, fact: :holds(drops + joining) }
+  Step { reason: :sinks(cell, drops, joining), findings: [finding] }
+}
