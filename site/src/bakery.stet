@@ -1,0 +1,79 @@
+// Makes the puzzles. The same order always gets the same one.
+import random { Rng }
+import ./cell { Cell }
+import ./clues { Clues }
+import ./deduce { solve }
+import ./slab { Slab }
+
+// Even spoonfuls are commoner, since only they can be split. Eleven of the largest make 99, so no
+// amount ever needs a third digit.
+const spoon_sizes = [1, 2, 2, 3, 4, 4, 4, 5, 6, 6, 7, 8, 8, 8, 9]
+const slabs_tried = 300
+const samplings_tried = 2
+const fewest_samples = 2
+
+// Without some looseness, a small portion would have only a handful of layouts.
+const harmless_looseness = 2
+
+pub table Portion | label: Str | columns: Size | rows: Size | nuts: Int {
+  nibble          | "Nibble"   | 6             | 3          | 3
+  slice           | "Slice"    | 7             | 4          | 6
+  platter         | "Platter"  | 9             | 5          | 10
+  feast           | "Feast"    | 11            | 6          | 14
+}
+
+pub type OrderNumber = Int where 1 <= it <= 9999
+pub data Order { portion: Portion = :nibble, number: OrderNumber = 1 }
+
+pub data Puzzle { slab: Slab, clues: Clues }
+
+pub fn bake(order: Order) -> Puzzle {
+  var rng = random.stream(order.number, Int(order.portion))
+  slabs = List.filled_by(slabs_tried, _ => random_slab(edit rng, order.portion))
+  slab = slabs.min_by(tried => dullness(tried, order.portion)) else panic("no slab was tried")
+  samplings = List.filled_by(samplings_tried, _ => choose_samples(edit rng, slab))
+  sampled = samplings.min_by(cells => cells.size) else panic("no sampling was tried")
+  Puzzle { slab, clues: Clues(slab, sampled) }
+}
+
+fn random_slab(edit rng: Rng, portion: Portion) -> Slab {
+  var slab = Slab(List.filled_by(portion.columns, _ => spoon_sizes[rng.below(spoon_sizes.size)]))
+  for _ in 0..portion.rows {
+    slab.add_layer(List.filled_by(portion.columns, _ => rng.chance(0.6)))
+  }
+
+  slab
+}
+
+// A good slab has a nut in every layer, and about its portion's number of nuts. Few of them are
+// loose, since it takes samples to pin those down.
+fn dullness(slab: Slab, portion: Portion) -> (Int, Int) {
+  nuts = slab.nut_cells()
+  bare_layers = slab.nuts.count(layer => not layer.has(true))
+  loose = max(nuts.sum(nut => looseness(slab, nut)), harmless_looseness)
+  (bare_layers, 2 * (nuts.size - portion.nuts).abs() + loose)
+}
+
+// In how many directions, up or down, a nut could slide without changing the puddles.
+fn looseness(slab: Slab, nut: Cell) -> Int {
+  [nut.above(), nut.below()].count(
+    next => slab.shape().has(next)
+      and not slab.has_nut(next.left())
+      and not slab.has_nut(next.right())
+  )
+}
+
+// Starts by sampling all the pastry, and drops each sample that the solver can do without.
+fn choose_samples(edit rng: Rng, slab: Slab) -> List<Cell> {
+  var pastry = slab.shape().cells().filter(cell => not slab.has_nut(cell))
+  rng.shuffle(edit pastry)
+
+  var sampled = copy pastry
+  for cell in pastry {
+    if sampled.size <= fewest_samples { break }
+    fewer = sampled.filter(other => other != cell)
+    if solve(Clues(slab, fewer)).is_complete() { sampled = fewer }
+  }
+
+  sampled
+}
