@@ -30,8 +30,7 @@ body {
 
 main {
   display: grid;
-  grid-template: "board header" auto "board panel" auto / minmax(0, 1fr) 22rem;
-  align-content: center;
+  grid-template: "board header" auto "board panel" 1fr / minmax(0, 1fr) 22rem;
   gap: 1rem 2rem;
   max-width: 90rem;
   min-height: 100dvh;
@@ -40,7 +39,7 @@ main {
   background: none;
 }
 
-main > header { grid-area: header; align-self: end }
+main > header { grid-area: header; margin-top: max(0rem, 50dvh - 24rem) }
 main > header p { margin: 0.5rem 0 0; color: var(--muted-foreground) }
 h1 { margin: 0; color: var(--gold); font-size: 2.6rem; font-style: italic; line-height: 1.05 }
 
@@ -54,6 +53,65 @@ h1 { margin: 0; color: var(--gold); font-size: 2.6rem; font-style: italic; line-
 
 .board canvas { position: absolute; inset: 0; width: 100%; height: 100% }
 
+.cells {
+  position: absolute;
+  display: grid;
+  grid-template-columns: repeat(var(--columns), 1fr);
+  grid-auto-rows: 1fr;
+}
+
+/* The canvas draws the cursor, which follows the focus. */
+.cells button {
+  min-width: 0;
+  min-height: 0;
+  height: auto;
+  padding: 0;
+  border-radius: 0;
+  outline-color: transparent;
+  background: none;
+}
+
+.cells button[aria-disabled="true"] { cursor: default }
+
+@media (hover: hover) {
+  .cells button:hover:not([aria-disabled="true"]) { background: #13677022 }
+}
+
+button { touch-action: manipulation }
+
+.panel { grid-area: panel; display: grid; gap: 0.75rem; align-content: start }
+.spread { display: flex; align-items: center; justify-content: space-between; gap: 0.25rem }
+
+.choices { display: grid; grid-auto-flow: column; grid-auto-columns: 1fr; gap: 0.375rem }
+.choices button { min-height: 2.6rem; padding-inline: 0.25rem }
+
+.choices [aria-pressed="true"] {
+  border-color: var(--gold);
+  background: var(--gold);
+  color: var(--primary-foreground);
+}
+
+.keypad { display: grid; grid-template-columns: repeat(6, 1fr); gap: 0.375rem }
+.keypad button { min-height: 2.4rem; font-size: 1rem }
+.keypad .erase { grid-column: span 2 }
+
+/* A slip of baking paper, on which the game speaks. */
+.slip {
+  display: grid;
+  gap: 0.5rem;
+  align-content: start;
+  min-height: 7.5rem;
+  padding: 0.9rem 1rem;
+  border-radius: var(--radius);
+  background: #fbeecb;
+  color: #3d1f08;
+  box-shadow: 0 6px 18px #0005;
+}
+
+.slip h2 { margin: 0; font-size: 1.35rem }
+.slip p { margin: 0 }
+.slip .complaint { color: #a3231b; font-weight: 600 }
+
 @media (max-width: 56rem) {
   main {
     grid-template: "header" "board" "panel" / minmax(0, 1fr);
@@ -62,7 +120,8 @@ h1 { margin: 0; color: var(--gold); font-size: 2.6rem; font-style: italic; line-
     padding: 0.75rem 0.25rem;
   }
 
-  main > header { padding-inline: 0.5rem; text-align: center }
+  main > header { margin: 0; padding-inline: 0.5rem; text-align: center }
   h1 { font-size: 1.6rem }
+  .panel { width: min(100%, 30rem); margin-inline: auto; padding-inline: 0.5rem }
   .board { width: min(100%, max(58dvh, 20rem) * var(--aspect)) }
 }

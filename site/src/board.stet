@@ -1,26 +1,71 @@
+// The canvas, under a grid of clear buttons that take clicks and keys, and speak to screen readers.
 import browser
+import ./cell { Cell }
 import ./clues { Clues }
 import ./game
+import ./hand
 import ./layout
 import ./paint/scene { Scene, paint }
 
 pub view Board() {
-  live aspect = layout.width(game.clues.shape) / layout.height(game.clues.shape)
+  live shape = game.clues.shape
+  live width = layout.width(@shape)
+  live height = layout.height(@shape)
 
-  <div class="board" style.--aspect={@aspect}>
+  <div class="board" style.--aspect={@width / @height}>
     <canvas
       role="img"
       aria-label={describe_clues(game.clues)}
       on.mount={await animate(element)}
     ></canvas>
+    <div
+      class="cells"
+      role="group"
+      aria-label="The filling"
+      style.--columns={@shape.columns}
+      style.left="{100.0 * layout.margin / @width}%"
+      style.top="{100.0 * layout.filling_y / @height}%"
+      style.width="{100.0 * layout.slab_width(@shape) / @width}%"
+      style.height="{100.0 * F64(@shape.rows) * layout.cell_height / @height}%"
+    >
+      for cell in @shape.cells() key cell.name() { <CellButton cell={cell}/> }
+    </div>
   </div>
+}
+
+view CellButton(cell: Cell) {
+  live is_tab_stop = cell == (hand.cursor else Cell { row: 0, column: 0 })
+
+  <button
+    id="cell-{cell.name()}"
+    class="plain"
+    aria-label={describe_cell(cell)}
+    aria-disabled={game.is_solved}
+    tabindex={if @is_tab_stop { 0 } else { -1 }}
+    on.focus={if hand.cursor != cell { hand.move_to(cell) }}
+    on.click={hand.use_tool(cell)}
+    on.contextmenu.prevent={
+      hand.move_to(cell)
+      hand.toggle(:pastry)
+    }
+  ></button>
 }
 
 fn animate(canvas: HTMLCanvasElement) {
   loop {
     _ = await Window.next_frame()
-    paint(canvas, Scene { clues: game.clues })
+    paint(canvas, Scene { clues: game.clues, sheet: game.sheet, cursor: hand.cursor })
   }
+}
+
+fn describe_cell(cell: Cell) -> Text {
+  if game.clues.sample_at(cell) is some(drops) { return "{cell.name()}, sample of {drops}" }
+
+  mark = game.sheet.at(cell)
+  var words = cell.name()
+  if mark.shade != :blank { words += ", {mark.shade.name}" }
+  if mark.shown_drops() is some(drops) { words += ", penciled {drops}" }
+  words
 }
 
 fn describe_clues(clues: Clues) -> Text {

@@ -1,6 +1,25 @@
-// The game in progress.
+// The game in progress: which puzzle it is, and what the player has marked.
+import extra/undo
 import ./bakery { Order, bake }
+import ./sheet { Sheet }
+import ./trial { is_answer }
 
 pub var order = Order {}
 live puzzle = bake(@order)
 pub live clues = @puzzle.clues
+pub live hidden_nuts = @puzzle.slab.nut_cells().size
+
+pub var sheet = Sheet(@clues.shape)
+pub var history = undo.History<Sheet>.new()
+pub live is_solved = is_answer(@clues, @sheet.nuts())
+
+// Replaces the sheet, as one step that can be undone.
+pub fn change_to(take changed: Sheet) {
+  if changed == @sheet { return }
+  @history.record(@sheet)
+  @sheet = changed
+}
+
+pub fn start_over() { change_to(Sheet(@clues.shape)) }
+pub fn step_back() { @history.undo(edit @sheet) }
+pub fn step_forward() { @history.redo(edit @sheet) }

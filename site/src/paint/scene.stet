@@ -1,11 +1,14 @@
 import browser
 import ../clues { Clues }
 import ../layout
+import ../cell { Cell }
+import ../sheet { Sheet }
+import ./marks
 import ./measures
 import ./pastry
 
 // Everything that one frame shows.
-pub data Scene { clues: Clues }
+pub data Scene { clues: Clues, sheet: Sheet, cursor: Cell? }
 
 pub fn paint(canvas: HTMLCanvasElement, scene: Scene) {
   pen = fresh_pen(canvas, scene) else return
@@ -15,6 +18,8 @@ pub fn paint(canvas: HTMLCanvasElement, scene: Scene) {
   pastry.draw_texture(pen, shape)
   pastry.draw_names(pen, shape)
   draw_clues(pen, scene.clues)
+  for cell in shape.cells() { marks.draw_mark(pen, cell, scene.sheet.at(cell)) }
+  if scene.cursor is some(cell) { marks.draw_frame(pen, cell, "#136770") }
 }
 
 // Wipes the canvas, gives it one pixel for each of the screen's, and scales the layout to fit.

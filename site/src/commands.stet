@@ -1,0 +1,52 @@
+// What the buttons and the keys do.
+import widgets/shortcuts { Command }
+import ./cell { Cell }
+import ./game
+import ./hand
+
+pub type Action = nut | pastry | erase | undo | redo | start_over
+
+pub const commands: List<Command<Action>> = [
+  Command { id: :nut, label: "Shade a nut", keys: "n" },
+  Command { id: :pastry, label: "Cross off pastry", keys: "x" },
+  Command { id: :erase, label: "Erase a cell", keys: "backspace" },
+  Command { id: :undo, label: "Undo", keys: "mod+z" },
+  Command { id: :redo, label: "Redo", keys: "mod+shift+z" },
+]
+
+var listener = shortcuts.Listener()
+
+pub fn perform(chosen: Action) {
+  hand.lift()
+  match chosen {
+    :nut => hand.toggle(:nut)
+    :pastry => hand.toggle(:pastry)
+    :erase => hand.erase()
+    :undo => game.step_back()
+    :redo => game.step_forward()
+    :start_over => game.start_over()
+  }
+}
+
+pub fn press(event: KeyEvent) {
+  if @listener.press(event, commands) is some(chosen) { return perform(chosen) }
+  if event.ctrl or event.meta or event.alt or event.in_text_field { return }
+
+  match event.key {
+    "ArrowUp" => move_cursor(cell => cell.above())
+    "ArrowDown" => move_cursor(cell => cell.below())
+    "ArrowLeft" => move_cursor(cell => cell.left())
+    "ArrowRight" => move_cursor(cell => cell.right())
+    "Delete" => perform(:erase)
+    else => hand.type_digit(event.key.to_int() else return)
+  }
+
+  event.prevent_default()
+}
+
+fn move_cursor(neighbor: fn(Cell) -> Cell) {
+  next = hand.cursor.map(neighbor) else Cell { row: 0, column: 0 }
+  if not game.clues.shape.has(next) { return }
+  hand.move_to(next)
+  Window.focus("cell-{next.name()}")
+}

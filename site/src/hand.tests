@@ -1,0 +1,92 @@
+import test_tabs
+import ./playing { cell, click_cells, color_in, headline, is_green, is_teal, message, open_game }
+
+with test_tabs
+
+test "a click shades a nut in that cell, and another takes it away" {
+  tab = open_game()
+  click_cells(tab, "B2")
+  expect tab.name_of(cell("B2")) == "B2, nut" and headline(tab) == "1 of 3 nuts shaded"
+  expect is_green(color_in(tab, "B2")) and not is_green(color_in(tab, "B1"))
+  click_cells(tab, "B2")
+  expect headline(tab) == "0 of 3 nuts shaded" and not is_green(color_in(tab, "B2"))
+}
+
+test "a nut is refused on the rim, beside a nut and on a sample, with the reason" {
+  tab = open_game()
+  click_cells(tab, "F1")
+  expect message(tab) == "Nuts never sit on the rim."
+  click_cells(tab, "C1")
+  expect message(tab).starts_with("Choose a cell")
+  click_cells(tab, "D1")
+  expect message(tab) == "Nuts never touch side by side."
+  click_cells(tab, "D2")
+  expect message(tab) == "D2 was sampled. It's pastry, with 4 drops."
+  expect is_teal(color_in(tab, "D2", across: 0.2)) and headline(tab) == "1 of 3 nuts shaded"
+}
+
+test "pastry is crossed off with its tool or with a right click" {
+  tab = open_game()
+  tab.right_click(cell("B1"))
+  tab.click("Pastry")
+  click_cells(tab, "B2")
+  expect tab.is_visible("B1, pastry") and tab.is_visible("B2, pastry")
+}
+
+test "the keypad pencils two digits, and a third begins again" {
+  tab = open_game()
+  tab.click("Pencil")
+  tab.click("1")
+  expect message(tab) == "Choose a cell first."
+  click_cells(tab, "E3")
+  for (digit, shown) in [("1", 1), ("2", 12), ("3", 3)] {
+    tab.click(digit)
+    expect tab.name_of(cell("E3")) == "E3, penciled {shown}"
+  }
+
+  tab.click("Erase")
+  expect tab.name_of(cell("E3")) == "E3"
+}
+
+test "coming back to a cell begins a new amount" {
+  tab = open_game()
+  for key in ["down", "7", "right", "5", "left", "8"] { tab.press(key) }
+  expect tab.is_visible("A1, penciled 8") and tab.is_visible("B1, penciled 5")
+}
+
+test "a nut can't be penciled on" {
+  tab = open_game()
+  click_cells(tab, "B1")
+  tab.press("4")
+  expect message(tab) == "Nothing soaks through a nut, so there's no amount to pencil in."
+}
+
+test "the keyboard alone solves a puzzle, and its cursor stops at the edge" {
+  tab = open_game()
+  for key in "up up left right right right n down left space down right n".split(' ') {
+    tab.press(key)
+  }
+
+  expect headline(tab) == "Soaked through!"
+}
+
+test "starting over can be undone, and a refusal isn't a step" {
+  tab = open_game()
+  click_cells(tab, "A1")
+  expect tab.is_disabled("Undo")
+  click_cells(tab, "D1 C2")
+  tab.click("Start over")
+  expect headline(tab) == "0 of 3 nuts shaded"
+  tab.click("Undo")
+  expect headline(tab) == "2 of 3 nuts shaded"
+  tab.press("ctrl+z")
+  expect headline(tab) == "1 of 3 nuts shaded"
+  tab.click("Redo")
+  expect headline(tab) == "2 of 3 nuts shaded"
+}
+
+test "a stray click doesn't spoil a finished slice" {
+  tab = open_game()
+  click_cells(tab, "D1 C2 D3 D3 B1")
+  expect headline(tab) == "Soaked through!"
+}

@@ -1,0 +1,35 @@
+// Helpers for page tests. Most of those play the first nibble, which is:
+//
+//        7  5  6  4  7  2
+//     1  .  .  .  o  .  .
+//     2  .  .  o (4) .  .
+//     3  .  . (2) o  .  .
+//        7  9  2  0 11  2
+import test_tabs { BrowserTab, TestColor, css, open_tab }
+
+pub fn open_game(address: Str = "/") -> BrowserTab {
+  tab = open_tab(address)
+  tab.set_frame_rate(10)
+  tab
+}
+
+pub fn cell(name: Str) -> Text { css("#cell-{name}") }
+
+pub fn click_cells(tab: BrowserTab, names: Str) {
+  for name in names.split(' ') { tab.click(cell(name)) }
+}
+
+pub fn headline(tab: BrowserTab) -> Text { tab.texts(css(".slip h2")).join(" ") }
+pub fn message(tab: BrowserTab) -> Text { tab.texts(css(".slip p")).join(" ") }
+
+// The canvas's color near the middle of a cell. The offsets are in cells.
+pub fn color_in(tab: BrowserTab, name: Str, across: F64 = 0.0, down: F64 = 0.0) -> TestColor {
+  test_tabs.wait(100ms)
+  (canvas, box) = (tab.bounding_box(css(".board canvas")), tab.bounding_box(cell(name)))
+  x = box.x - canvas.x + box.width * (0.5 + across)
+  y = box.y - canvas.y + box.height * (0.5 + down)
+  tab.color_at(css(".board canvas"), x, y)
+}
+
+pub fn is_green(color: TestColor) -> Bool { color.g > color.r and color.g > color.b + 60 }
+pub fn is_teal(color: TestColor) -> Bool { color.r < 60 and color.b > 80 }
