@@ -5,6 +5,7 @@
 :root {
   --font-heading: "Palatino Linotype", Palatino, "Noto Serif", serif;
   --radius: 10px;
+  --font-size: 15px;
   --gold: #ffcb52;
   --background: #0b2a30;
   --foreground: #fff6e0;
@@ -78,6 +79,8 @@ h1 { margin: 0; color: var(--gold); font-size: 2.6rem; font-style: italic; line-
 }
 
 button { touch-action: manipulation }
+.choices button, .keypad button { border-color: var(--border); background: var(--card) }
+.choices button:hover, .keypad button:hover { border-color: var(--gold) }
 
 .panel { grid-area: panel; display: grid; gap: 0.75rem; align-content: start }
 .spread { display: flex; align-items: center; justify-content: space-between; gap: 0.25rem }
@@ -85,7 +88,7 @@ button { touch-action: manipulation }
 .choices { display: grid; grid-auto-flow: column; grid-auto-columns: 1fr; gap: 0.375rem }
 .choices button { min-height: 2.6rem; padding-inline: 0.25rem }
 
-.choices [aria-pressed="true"] {
+.choices button[aria-pressed="true"] {
   border-color: var(--gold);
   background: var(--gold);
   color: var(--primary-foreground);
@@ -108,9 +111,12 @@ button { touch-action: manipulation }
   box-shadow: 0 6px 18px #0005;
 }
 
-.slip h2 { margin: 0; font-size: 1.35rem }
+.slip h2 { margin: 0; font-family: var(--font-heading); font-size: 1.5rem }
 .slip p { margin: 0 }
 .slip .complaint { color: #a3231b; font-weight: 600 }
+
+.setting { display: grid; gap: 0.375rem; padding-top: 0.75rem; border-top: 1px solid var(--border) }
+.setting small { color: var(--muted-foreground) }
 
 @media (max-width: 56rem) {
   main {

@@ -17,6 +17,7 @@ view Page() {
       if not game.is_solved { <Toolbox/> }
       <Status/>
       <HistoryButtons/>
+      <SyrupSwitch/>
     </div>
   </main>
 }
@@ -29,5 +30,26 @@ view Status() {
       <h2>"{game.sheet.nut_count()} of {game.hidden_nuts} nuts shaded"</h2>
       <p class.complaint={hand.complaint is not none}>{hand.complaint else hand.tool.advice}</p>
     }
+  </div>
+}
+
+view SyrupSwitch() {
+  <div class="setting">
+    <label>
+      <input
+        type="checkbox"
+        role="switch"
+        checked={game.shows_syrup}
+        on.change={game.show_syrup(checked)}
+      />
+      "Run syrup over my guess"
+    </label>
+    <small>
+      if game.shows_syrup {
+        {game.tracing.report(game.clues)}
+      } else {
+        "It's just you and the pencil."
+      }
+    </small>
   </div>
 }

@@ -53,8 +53,15 @@ view CellButton(cell: Cell) {
 
 fn animate(canvas: HTMLCanvasElement) {
   loop {
-    _ = await Window.next_frame()
-    paint(canvas, Scene { clues: game.clues, sheet: game.sheet, cursor: hand.cursor })
+    now = await Window.next_frame()
+    is_still = Window.matches_media("(prefers-reduced-motion: reduce)")
+    paint(canvas, Scene {
+      clues: game.clues,
+      sheet: game.sheet,
+      cursor: hand.cursor,
+      tracing: if game.shows_syrup { game.tracing } else { none },
+      seconds: if is_still { 0.0 } else { now / 1000.0 },
+    })
   }
 }
 

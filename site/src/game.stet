@@ -2,6 +2,7 @@
 import extra/undo
 import ./bakery { Order, bake }
 import ./sheet { Sheet }
+import ./tracing { Tracing }
 import ./trial { is_answer }
 
 pub var order = Order {}
@@ -12,6 +13,11 @@ pub live hidden_nuts = @puzzle.slab.nut_cells().size
 pub var sheet = Sheet(@clues.shape)
 pub var history = undo.History<Sheet>.new()
 pub live is_solved = is_answer(@clues, @sheet.nuts())
+
+pub var shows_syrup = true
+pub live tracing = Tracing(@clues.spoonfuls, @sheet.nuts())
+
+pub fn show_syrup(is_shown: Bool) { @shows_syrup = is_shown }
 
 // Replaces the sheet, as one step that can be undone.
 pub fn change_to(take changed: Sheet) {

@@ -33,3 +33,5 @@ pub fn color_in(tab: BrowserTab, name: Str, across: F64 = 0.0, down: F64 = 0.0) 
 
 pub fn is_green(color: TestColor) -> Bool { color.g > color.r and color.g > color.b + 60 }
 pub fn is_teal(color: TestColor) -> Bool { color.r < 60 and color.b > 80 }
+pub fn is_syrup(color: TestColor) -> Bool { color.r > 190 and color.g > 110 and color.b < 90 }
+pub fn is_red(color: TestColor) -> Bool { color.r > 150 and color.g < 80 }

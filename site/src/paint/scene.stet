@@ -3,12 +3,15 @@ import ../clues { Clues }
 import ../layout
 import ../cell { Cell }
 import ../sheet { Sheet }
+import ../streams
+import ../tracing { Tracing }
+import ./flow
 import ./marks
 import ./measures
 import ./pastry
 
 // Everything that one frame shows.
-pub data Scene { clues: Clues, sheet: Sheet, cursor: Cell? }
+pub data Scene { clues: Clues, sheet: Sheet, cursor: Cell?, tracing: Tracing?, seconds: F64 }
 
 pub fn paint(canvas: HTMLCanvasElement, scene: Scene) {
   pen = fresh_pen(canvas, scene) else return
@@ -16,10 +19,12 @@ pub fn paint(canvas: HTMLCanvasElement, scene: Scene) {
   measures.draw_tray(pen, shape)
   pastry.draw_slab(pen, shape)
   pastry.draw_texture(pen, shape)
+  draw_syrup(pen, scene)
   pastry.draw_names(pen, shape)
   draw_clues(pen, scene.clues)
   for cell in shape.cells() { marks.draw_mark(pen, cell, scene.sheet.at(cell)) }
   if scene.cursor is some(cell) { marks.draw_frame(pen, cell, "#136770") }
+  if scene.tracing is some(tracing) { flow.draw_comparison(pen, scene.clues, tracing) }
 }
 
 // Wipes the canvas, gives it one pixel for each of the screen's, and scales the layout to fit.
@@ -42,6 +47,13 @@ fn fresh_pen(canvas: HTMLCanvasElement, scene: Scene) -> CanvasRenderingContext2
 }
 
 fn whole_pixels(length: F64) -> Int { length.round().to_int_clamped(1, 16384) }
+
+fn draw_syrup(pen: CanvasRenderingContext2D, scene: Scene) {
+  var running = List<streams.Stream>()
+  for column, drops in scene.clues.spoonfuls { running.push(streams.from_spoon(column, drops)) }
+  if scene.tracing is some(tracing) { running += streams.through_slab(scene.clues.shape, tracing) }
+  flow.draw_streams(pen, running, scene.seconds)
+}
 
 fn draw_clues(pen: CanvasRenderingContext2D, clues: Clues) {
   for column, drops in clues.spoonfuls { measures.draw_spoon(pen, column, drops) }

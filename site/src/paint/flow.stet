@@ -1,0 +1,89 @@
+// Running syrup, and the tags that compare it with the clues.
+import browser
+import ../clues { Clues }
+import ../layout { Point, center, column_middle, puddle_y }
+import ../streams { Stream }
+import ../tracing { Tracing }
+import ./brush { cream, labels, oval, syrup_dark, syrup_gold, write }
+
+const glint_spacing = 78.0
+const glint_speed = 34.0
+
+pub fn follow(pen: CanvasRenderingContext2D, stream: Stream) {
+  (a, b) = (stream.first_bend, stream.second_bend)
+  pen.begin_path()
+  pen.move_to(stream.from.x, stream.from.y)
+  pen.bezier_curve_to(a.x, a.y, b.x, b.y, stream.to.x, stream.to.y)
+  pen.stroke()
+}
+
+fn thickness(stream: Stream) -> F64 { 3.2 * F64(stream.drops).sqrt() }
+
+// All the edges are drawn first, so that streams melt together where they meet.
+pub fn draw_streams(pen: CanvasRenderingContext2D, streams: [Stream], seconds: F64) {
+  for (color, edge) in [(syrup_dark, 2.0), (syrup_gold, 0.0)] {
+    pen.stroke_style = color
+    for stream in streams {
+      pen.line_width = thickness(stream) + edge
+      follow(pen, stream)
+    }
+  }
+
+  pen.fill_style = "rgb(255 240 180 / 0.9)"
+  for stream in streams { draw_glint(pen, stream, seconds) }
+}
+
+// A glint is placed by its depth, so it passes from one stream to the next and parts at a nut.
+fn draw_glint(pen: CanvasRenderingContext2D, stream: Stream, seconds: F64) {
+  waves = (seconds * glint_speed - stream.from.y) / glint_spacing
+  share = (waves - waves.floor()) * glint_spacing / (stream.to.y - stream.from.y)
+  if share < 1.0 {
+    oval(pen, stream.at(share), thickness(stream) * 0.3, thickness(stream) * 0.45)
+  }
+}
+
+pub fn draw_comparison(pen: CanvasRenderingContext2D, clues: Clues, tracing: Tracing) {
+  for column, drops in tracing.puddles() {
+    at = Point { x: column_middle(column), y: puddle_y(clues.shape) + 60.0 }
+    if drops == clues.puddles[column] {
+      draw_tick(pen, at)
+    } else {
+      write(pen, "gets {drops}", at, labels(19), "#ffb9a3")
+    }
+  }
+
+  for sample in clues.samples {
+    (at, drops) = (center(sample.cell).plus(27.0, 22.0), tracing.leaving(sample.cell))
+    if drops == sample.drops { draw_tick(pen, at) } else { draw_tag(pen, "{drops}", at) }
+  }
+
+  for cell in clues.shape.cells() {
+    if not tracing.is_snagged(cell) { continue }
+    draw_tag(
+      pen,
+      if tracing.arriving(cell) == 0 { "dry" } else { "odd" },
+      center(cell).plus(16.0, 22.0),
+    )
+  }
+}
+
+fn draw_tick(pen: CanvasRenderingContext2D, at: Point) {
+  pen.fill_style = "#4f9a3c"
+  oval(pen, at, 12.0, 12.0)
+  pen.stroke_style = cream
+  pen.line_width = 3
+  pen.begin_path()
+  pen.move_to(at.x - 5.5, at.y)
+  pen.line_to(at.x - 1.5, at.y + 4.5)
+  pen.line_to(at.x + 5.5, at.y - 4.5)
+  pen.stroke()
+}
+
+fn draw_tag(pen: CanvasRenderingContext2D, text: Str, at: Point) {
+  width = 13.0 + 12.0 * F64(text.size)
+  pen.fill_style = "#b33a26"
+  pen.begin_path()
+  pen.round_rect(at.x - width / 2.0, at.y - 12.5, width, 25, 12.5)
+  pen.fill()
+  write(pen, text, at, labels(18), cream)
+}

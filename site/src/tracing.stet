@@ -1,0 +1,35 @@
+// Where the syrup would go if the player's nuts were the real ones, and how that misses the clues.
+import ./cell { Cell }
+import ./clues { Clues }
+import ./syrup { can_split }
+import ./trial { pour }
+
+pub data Tracing { nuts: List<List<Bool>>, levels: List<List<Int>> }
+
+pub fn Tracing.new(spoonfuls: [Int], nuts: List<List<Bool>>) -> Tracing {
+  Tracing { nuts, levels: pour(spoonfuls, nuts) }
+}
+
+pub fn Tracing.has_nut(self, cell: Cell) -> Bool { @nuts[cell.row][cell.column] }
+pub fn Tracing.arriving(self, cell: Cell) -> Int { @levels[cell.row][cell.column] }
+pub fn Tracing.leaving(self, cell: Cell) -> Int { @arriving(cell.below()) }
+pub fn Tracing.puddles(self) -> [Int] { @levels[@nuts.size] }
+
+// Whether a cell has a nut that's dry, or that gets an odd amount.
+pub fn Tracing.is_snagged(self, cell: Cell) -> Bool {
+  @has_nut(cell) and not can_split(@arriving(cell))
+}
+
+pub fn Tracing.report(self, clues: Clues) -> Text {
+  var puddles = 0
+  for column, drops in @puddles() {
+    if drops == clues.puddles[column] { puddles += 1 }
+  }
+
+  samples = clues.samples.count(sample => @leaving(sample.cell) == sample.drops)
+  tally =
+    "{puddles} of {clues.puddles.size} puddles and {samples} of {clues.samples.size} samples match."
+  snag = clues.shape.cells().first_where(cell => @is_snagged(cell)) else return tally
+  if @arriving(snag) == 0 { return "{tally} No syrup reaches {snag.name()}." }
+  "{tally} {snag.name()} can't halve {@arriving(snag)}."
+}
