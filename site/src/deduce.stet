@@ -50,7 +50,7 @@ pub fn solve(clues: Clues) -> Knowledge {
   loop {
     findings = steps(known).flat_map(step => step.findings)
     if findings.is_empty() { return known }
-    for finding in findings { known.learn(finding.cell, finding.fact) }
+    known.learn_all(findings)
   }
 }
 

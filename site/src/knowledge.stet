@@ -45,6 +45,10 @@ pub fn Knowledge.learn(edit self, cell: Cell, fact: Fact) {
   }
 }
 
+pub fn Knowledge.learn_all(edit self, findings: [Finding]) {
+  for finding in findings { @learn(finding.cell, finding.fact) }
+}
+
 // The rim, and anything beyond it, counts as pastry.
 pub fn Knowledge.shade(self, cell: Cell) -> Shade {
   if not @shape.has(cell) or @shape.is_rim(cell) { return :pastry }
