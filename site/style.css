@@ -16,7 +16,10 @@
   --accent: #1d5159;
   --border: #2b5f66;
   --input: #6b9a9c;
+  --sidebar: #113940;
   --primary: #ffcb52;
+  --primary-text: #ffcb52;
+  --ring: #ffcb52;
   --primary-foreground: #3d1f08;
 }
 
@@ -93,6 +96,8 @@ button { touch-action: manipulation }
   background: var(--gold);
   color: var(--primary-foreground);
 }
+
+.choices .hint { border-color: #d6336c; background: #8f1f48 }
 
 .keypad { display: grid; grid-template-columns: repeat(6, 1fr); gap: 0.375rem }
 .keypad button { min-height: 2.4rem; font-size: 1rem }

@@ -1,4 +1,6 @@
+import icons { Icon }
 import ./board { Board }
+import ./coach
 import ./commands
 import ./game
 import ./hand
@@ -14,7 +16,10 @@ view Page() {
     </header>
     <Board/>
     <div class="panel">
-      if not game.is_solved { <Toolbox/> }
+      if not game.is_solved {
+        <Toolbox/>
+        <HintButtons/>
+      }
       <Status/>
       <HistoryButtons/>
       <SyrupSwitch/>
@@ -28,7 +33,21 @@ view Status() {
       <h2>"Soaked through!"</h2>
     } else {
       <h2>"{game.sheet.nut_count()} of {game.hidden_nuts} nuts shaded"</h2>
-      <p class.complaint={hand.complaint is not none}>{hand.complaint else hand.tool.advice}</p>
+      <p class.complaint={hand.complaint is not none}>
+        {hand.complaint else coach.words else hand.tool.advice}
+      </p>
+    }
+  </div>
+}
+
+view HintButtons() {
+  <div class="choices">
+    <button class="hint" on.click={commands.perform(:hint)}>
+      <Icon name={icons.lightbulb}/>
+      if coach.is_asking { "Show me" } else if coach.words is none { "Hint" } else { "Next hint" }
+    </button>
+    if coach.words is not none {
+      <button on.click={commands.perform(:dismiss)}>"Put it away"</button>
     }
   </div>
 }

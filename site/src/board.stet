@@ -2,6 +2,7 @@
 import browser
 import ./cell { Cell }
 import ./clues { Clues }
+import ./coach
 import ./game
 import ./hand
 import ./layout
@@ -60,6 +61,8 @@ fn animate(canvas: HTMLCanvasElement) {
       sheet: game.sheet,
       cursor: hand.cursor,
       tracing: if game.shows_syrup { game.tracing } else { none },
+      trails: coach.trails,
+      hinted: coach.targets,
       seconds: if is_still { 0.0 } else { now / 1000.0 },
     })
   }

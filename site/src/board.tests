@@ -1,5 +1,5 @@
 import test_tabs { BrowserTab, css }
-import ./playing { click_cells, color_in, is_green, is_red, is_syrup, open_game }
+import ./playing { click_cells, color_in, is_green, is_red, is_syrup, next_frame, open_game }
 
 with test_tabs
 
@@ -39,5 +39,6 @@ test "a nut that can't halve its syrup is tagged" {
 test "the running syrup can be turned off" {
   tab = open_game()
   tab.click("Run syrup over my guess")
+  next_frame()
   expect wet_columns(tab, 1) == "" and ticked_puddles(tab) == ""
 }

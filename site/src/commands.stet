@@ -1,15 +1,18 @@
 // What the buttons and the keys do.
 import widgets/shortcuts { Command }
 import ./cell { Cell }
+import ./coach
 import ./game
 import ./hand
 
-pub type Action = nut | pastry | erase | undo | redo | start_over
+pub type Action = nut | pastry | erase | hint | dismiss | undo | redo | start_over
 
 pub const commands: List<Command<Action>> = [
   Command { id: :nut, label: "Shade a nut", keys: "n" },
   Command { id: :pastry, label: "Cross off pastry", keys: "x" },
   Command { id: :erase, label: "Erase a cell", keys: "backspace" },
+  Command { id: :hint, label: "Hint, and then its answer", keys: "h" },
+  Command { id: :dismiss, label: "Put the hint away", keys: "escape" },
   Command { id: :undo, label: "Undo", keys: "mod+z" },
   Command { id: :redo, label: "Redo", keys: "mod+shift+z" },
 ]
@@ -22,6 +25,8 @@ pub fn perform(chosen: Action) {
     :nut => hand.toggle(:nut)
     :pastry => hand.toggle(:pastry)
     :erase => hand.erase()
+    :hint => coach.go_on()
+    :dismiss => coach.dismiss()
     :undo => game.step_back()
     :redo => game.step_forward()
     :start_over => game.start_over()

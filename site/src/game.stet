@@ -1,6 +1,7 @@
 // The game in progress: which puzzle it is, and what the player has marked.
 import extra/undo
 import ./bakery { Order, bake }
+import ./hint { Hint }
 import ./sheet { Sheet }
 import ./tracing { Tracing }
 import ./trial { is_answer }
@@ -18,6 +19,10 @@ pub var shows_syrup = true
 pub live tracing = Tracing(@clues.spoonfuls, @sheet.nuts())
 
 pub fn show_syrup(is_shown: Bool) { @shows_syrup = is_shown }
+
+pub fn next_hint() -> Hint? {
+  if @is_solved { none } else { hint.next_hint(@puzzle, @sheet) }
+}
 
 // Replaces the sheet, as one step that can be undone.
 pub fn change_to(take changed: Sheet) {

@@ -44,7 +44,7 @@ fn route_to_nut(start: Knowledge) -> List<Step> {
   var route = steps_until_nut(start)
   for i in reverse 0..route.size - 1 {
     shorter = route[..i] + route[i + 1..]
-    if can_follow(start, shorter) { route = shorter }
+    if can_follow(copy start, shorter) { route = shorter }
   }
 
   route

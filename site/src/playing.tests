@@ -10,13 +10,17 @@ import test_tabs { BrowserTab, TestColor, css, open_tab }
 pub fn open_game(address: Str = "/") -> BrowserTab {
   tab = open_tab(address)
   tab.set_frame_rate(10)
+  next_frame()
   tab
 }
+
+pub fn next_frame() { test_tabs.wait(100ms) }
 
 pub fn cell(name: Str) -> Text { css("#cell-{name}") }
 
 pub fn click_cells(tab: BrowserTab, names: Str) {
   for name in names.split(' ') { tab.click(cell(name)) }
+  next_frame()
 }
 
 pub fn headline(tab: BrowserTab) -> Text { tab.texts(css(".slip h2")).join(" ") }
@@ -24,7 +28,6 @@ pub fn message(tab: BrowserTab) -> Text { tab.texts(css(".slip p")).join(" ") }
 
 // The canvas's color near the middle of a cell. The offsets are in cells.
 pub fn color_in(tab: BrowserTab, name: Str, across: F64 = 0.0, down: F64 = 0.0) -> TestColor {
-  test_tabs.wait(100ms)
   (canvas, box) = (tab.bounding_box(css(".board canvas")), tab.bounding_box(cell(name)))
   x = box.x - canvas.x + box.width * (0.5 + across)
   y = box.y - canvas.y + box.height * (0.5 + down)

@@ -5,13 +5,23 @@ import ../cell { Cell }
 import ../sheet { Sheet }
 import ../streams
 import ../tracing { Tracing }
+import ../trail { Trail }
+import ./arrows
 import ./flow
 import ./marks
 import ./measures
 import ./pastry
 
 // Everything that one frame shows.
-pub data Scene { clues: Clues, sheet: Sheet, cursor: Cell?, tracing: Tracing?, seconds: F64 }
+pub data Scene {
+  clues: Clues,
+  sheet: Sheet,
+  cursor: Cell?,
+  tracing: Tracing?,
+  trails: List<Trail>,
+  hinted: List<Cell>,
+  seconds: F64,
+}
 
 pub fn paint(canvas: HTMLCanvasElement, scene: Scene) {
   pen = fresh_pen(canvas, scene) else return
@@ -19,7 +29,13 @@ pub fn paint(canvas: HTMLCanvasElement, scene: Scene) {
   measures.draw_tray(pen, shape)
   pastry.draw_slab(pen, shape)
   pastry.draw_texture(pen, shape)
+
+  // A hint is about the real syrup, so the guess fades while one is showing.
+  pen.global_alpha = if scene.trails.is_empty() { 1.0 } else { 0.15 }
   draw_syrup(pen, scene)
+  pen.global_alpha = 1
+  for trail in scene.trails { arrows.draw_trail(pen, shape, trail, scene.seconds) }
+  for cell in scene.hinted { marks.draw_frame(pen, cell, arrows.rose) }
   pastry.draw_names(pen, shape)
   draw_clues(pen, scene.clues)
   for cell in shape.cells() { marks.draw_mark(pen, cell, scene.sheet.at(cell)) }

@@ -1,0 +1,41 @@
+import test_tabs { BrowserTab }
+import ./playing { cell, click_cells, color_in, headline, message, next_frame, open_game }
+
+with test_tabs
+
+// It looks at the edge of the band, where no arrowhead passes.
+fn has_trail(tab: BrowserTab, name: Str) -> Bool {
+  next_frame()
+  color = color_in(tab, name, across: 0.08, down: -0.3)
+  color.r > 200 and color.g < 70 and color.b > 90
+}
+
+test "a hint asks first, and marks nothing until it's answered" {
+  tab = open_game()
+  tab.click("Hint")
+  expect message(tab).ends_with("Which of those can't be nuts?") and tab.is_disabled("Undo")
+  tab.click("Show me")
+  expect tab.name_of(cell("B3")) == "B3, pastry"
+  tab.click("Next hint")
+  expect has_trail(tab, "D3") and not has_trail(tab, "D1") and not has_trail(tab, "E3")
+  tab.click("Put it away")
+  expect not has_trail(tab, "D3") and tab.is_visible("Hint")
+}
+
+test "a hint goes when the player makes a mark, and the next one sees that mark" {
+  tab = open_game()
+  tab.click("Hint")
+  click_cells(tab, "C1")
+  tab.click("Hint")
+  expect message(tab) == "Follow column C up from its puddle. One of your marks there is wrong."
+  tab.click("Show me")
+  expect message(tab) == "There's no nut at C1." and headline(tab) == "0 of 3 nuts shaded"
+  tab.click("Undo")
+  expect tab.is_visible("Hint") and tab.is_visible("C1, nut")
+}
+
+test "hints alone finish the puzzle, and more presses do no harm" {
+  tab = open_game()
+  for _ in 0..13 { tab.press("h") }
+  expect headline(tab) == "Soaked through!"
+}
