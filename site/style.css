@@ -4,22 +4,21 @@
 
 :root {
   --font-heading: "Palatino Linotype", Palatino, "Noto Serif", serif;
-  --radius: 10px;
   --font-size: 15px;
+  --radius: 10px;
   --gold: #ffcb52;
-  --background: #0b2a30;
+  --wall: #0b2a30;
+}
+
+/* The page is always dark, so that the syrup glows. */
+main.dark {
   --foreground: #fff6e0;
   --card: #113940;
   --popover: #113940;
-  --muted: #0b2a30;
   --muted-foreground: #b5d3cd;
   --accent: #1d5159;
   --border: #2b5f66;
-  --input: #6b9a9c;
-  --sidebar: #113940;
-  --primary: #ffcb52;
-  --primary-text: #ffcb52;
-  --ring: #ffcb52;
+  --primary: var(--gold);
   --primary-foreground: #3d1f08;
 }
 
@@ -29,7 +28,7 @@ body {
   background:
     repeating-linear-gradient(60deg, #ffffff08 0 1px, transparent 1px 44px),
     repeating-linear-gradient(-60deg, #ffffff08 0 1px, transparent 1px 44px),
-    radial-gradient(ellipse at 38% 45%, #17525a, var(--background) 75%);
+    radial-gradient(ellipse at 38% 45%, #17525a, var(--wall) 75%);
 }
 
 main {
@@ -116,6 +115,7 @@ button { touch-action: manipulation }
   box-shadow: 0 6px 18px #0005;
 }
 
+.slip.soaked { background: var(--gold); transition: background 4s }
 .slip h2 { margin: 0; font-family: var(--font-heading); font-size: 1.5rem }
 .slip p { margin: 0 }
 .slip .complaint { color: #a3231b; font-weight: 600 }

@@ -28,9 +28,13 @@ view Page() {
 }
 
 view Status() {
-  <div class="slip" role="status">
+  <div class="slip" class.soaked={game.is_solved} role="status">
     if game.is_solved {
       <h2>"Soaked through!"</h2>
+      if coach.words is some(words) { <p>{words}</p> }
+      <p>
+        "You found all {game.sheet.nut_count()} nuts, and all {game.clues.puddles.sum()} drops are accounted for."
+      </p>
     } else {
       <h2>"{game.sheet.nut_count()} of {game.hidden_nuts} nuts shaded"</h2>
       <p class.complaint={hand.complaint is not none}>

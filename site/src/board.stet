@@ -6,7 +6,10 @@ import ./coach
 import ./game
 import ./hand
 import ./layout
-import ./paint/scene { Scene, paint }
+import ./paint/scene { Overlay, Scene, paint }
+
+// Even the deepest slab has soaked through after this many seconds.
+const longest_soak = 15.0
 
 pub view Board() {
   live shape = game.clues.shape
@@ -53,19 +56,31 @@ view CellButton(cell: Cell) {
 }
 
 fn animate(canvas: HTMLCanvasElement) {
+  var solved_at: F64? = none
   loop {
-    now = await Window.next_frame()
+    now = (await Window.next_frame()) / 1000.0
+    solved_at = if game.is_solved { solved_at else now } else { none }
+    soaked_for = min(now - (solved_at else now), longest_soak)
     is_still = Window.matches_media("(prefers-reduced-motion: reduce)")
-    paint(canvas, Scene {
-      clues: game.clues,
-      sheet: game.sheet,
-      cursor: hand.cursor,
-      tracing: if game.shows_syrup { game.tracing } else { none },
-      trails: coach.trails,
-      hinted: coach.targets,
-      seconds: if is_still { 0.0 } else { now / 1000.0 },
-    })
+    paint(canvas, if is_still { scene_at(0.0, longest_soak) } else { scene_at(now, soaked_for) })
   }
+}
+
+fn scene_at(seconds: F64, soaked_for: F64) -> Scene {
+  Scene {
+    clues: game.clues,
+    sheet: game.sheet,
+    cursor: hand.cursor,
+    overlay: overlay(soaked_for),
+    seconds,
+  }
+}
+
+// A hint is about the real syrup, so the player's guess is hidden while one is showing.
+fn overlay(soaked_for: F64) -> Overlay {
+  if game.is_solved { return :soaking(game.tracing, soaked_for) }
+  if coach.words is not none { return :hint(coach.trails, coach.targets) }
+  if game.shows_syrup { :guess(game.tracing) } else { :nothing }
 }
 
 fn describe_cell(cell: Cell) -> Text {

@@ -1,5 +1,7 @@
-import test_tabs { BrowserTab, css }
-import ./playing { click_cells, color_in, is_green, is_red, is_syrup, next_frame, open_game }
+import test_tabs { BrowserTab, css, wait }
+import ./playing {
+  click_cells, color_in, is_green, is_red, is_syrup, message, next_frame, open_game,
+}
 
 with test_tabs
 
@@ -41,4 +43,29 @@ test "the running syrup can be turned off" {
   tab.click("Run syrup over my guess")
   next_frame()
   expect wet_columns(tab, 1) == "" and ticked_puddles(tab) == ""
+}
+
+fn is_soaked(tab: BrowserTab, name: Str) -> Bool {
+  color_in(tab, name, across: -0.35, down: 0.25).b < 110
+}
+
+test "a finished slice soaks slowly from the top, and dries if that's undone" {
+  tab = open_game()
+  click_cells(tab, "D1 C2 D3")
+  expect message(tab) == "You found all 3 nuts, and all 31 drops are accounted for."
+  expect not is_soaked(tab, "B1")
+  wait(2500ms)
+  expect is_soaked(tab, "B1") and not is_soaked(tab, "B3")
+  wait(3s)
+  expect is_soaked(tab, "B3") and ticked_puddles(tab) == "ABCDEF"
+  tab.click("Undo")
+  next_frame()
+  expect not is_soaked(tab, "B1")
+}
+
+test "with reduced motion, the slice is soaked at once" {
+  tab = open_game()
+  tab.set_reduced_motion(true)
+  click_cells(tab, "D1 C2 D3")
+  expect is_soaked(tab, "B3")
 }

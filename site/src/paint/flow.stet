@@ -9,12 +9,10 @@ import ./brush { cream, labels, oval, syrup_dark, syrup_gold, write }
 const glint_spacing = 78.0
 const glint_speed = 34.0
 
-pub fn follow(pen: CanvasRenderingContext2D, stream: Stream) {
+pub fn add_to_path(pen: CanvasRenderingContext2D, stream: Stream) {
   (a, b) = (stream.first_bend, stream.second_bend)
-  pen.begin_path()
   pen.move_to(stream.from.x, stream.from.y)
   pen.bezier_curve_to(a.x, a.y, b.x, b.y, stream.to.x, stream.to.y)
-  pen.stroke()
 }
 
 fn thickness(stream: Stream) -> F64 { 3.2 * F64(stream.drops).sqrt() }
@@ -25,7 +23,9 @@ pub fn draw_streams(pen: CanvasRenderingContext2D, streams: [Stream], seconds: F
     pen.stroke_style = color
     for stream in streams {
       pen.line_width = thickness(stream) + edge
-      follow(pen, stream)
+      pen.begin_path()
+      add_to_path(pen, stream)
+      pen.stroke()
     }
   }
 

@@ -22,7 +22,7 @@ pub fn draw_mark(pen: CanvasRenderingContext2D, cell: Cell, mark: Mark) {
 }
 
 // A shelled pistachio, with some of its purple skin still on.
-pub fn draw_nut(pen: CanvasRenderingContext2D, cell: Cell) {
+fn draw_nut(pen: CanvasRenderingContext2D, cell: Cell) {
   pen.save()
   pen.translate(center(cell).x, center(cell).y + 4.0)
   pen.rotate(0.5 * grain(cell.row, cell.column) - 0.25)

@@ -1,7 +1,7 @@
 import browser
 import ../clues { Clues }
 import ../layout
-import ../cell { Cell }
+import ../cell { Cell, Shape }
 import ../sheet { Sheet }
 import ../streams
 import ../tracing { Tracing }
@@ -11,17 +11,19 @@ import ./flow
 import ./marks
 import ./measures
 import ./pastry
+import ./soak
+
+const cursor_teal = "#136770"
+
+// What's drawn over the pastry.
+pub type Overlay =
+  | nothing
+  | guess(tracing: Tracing)
+  | hint(trails: List<Trail>, targets: List<Cell>)
+  | soaking(tracing: Tracing, seconds: F64)
 
 // Everything that one frame shows.
-pub data Scene {
-  clues: Clues,
-  sheet: Sheet,
-  cursor: Cell?,
-  tracing: Tracing?,
-  trails: List<Trail>,
-  hinted: List<Cell>,
-  seconds: F64,
-}
+pub data Scene { clues: Clues, sheet: Sheet, cursor: Cell?, overlay: Overlay, seconds: F64 }
 
 pub fn paint(canvas: HTMLCanvasElement, scene: Scene) {
   pen = fresh_pen(canvas, scene) else return
@@ -29,18 +31,15 @@ pub fn paint(canvas: HTMLCanvasElement, scene: Scene) {
   measures.draw_tray(pen, shape)
   pastry.draw_slab(pen, shape)
   pastry.draw_texture(pen, shape)
-
-  // A hint is about the real syrup, so the guess fades while one is showing.
-  pen.global_alpha = if scene.trails.is_empty() { 1.0 } else { 0.15 }
-  draw_syrup(pen, scene)
-  pen.global_alpha = 1
-  for trail in scene.trails { arrows.draw_trail(pen, shape, trail, scene.seconds) }
-  for cell in scene.hinted { marks.draw_frame(pen, cell, arrows.rose) }
+  draw_pouring(pen, scene)
+  draw_overlay(pen, scene)
   pastry.draw_names(pen, shape)
   draw_clues(pen, scene.clues)
-  for cell in shape.cells() { marks.draw_mark(pen, cell, scene.sheet.at(cell)) }
-  if scene.cursor is some(cell) { marks.draw_frame(pen, cell, "#136770") }
-  if scene.tracing is some(tracing) { flow.draw_comparison(pen, scene.clues, tracing) }
+  draw_marks(pen, scene)
+  if scene.overlay is :guess(tracing) { flow.draw_comparison(pen, scene.clues, tracing) }
+  if scene.overlay is :soaking(tracing, seconds) and soak.is_through(shape, seconds) {
+    flow.draw_comparison(pen, scene.clues, tracing)
+  }
 }
 
 // Wipes the canvas, gives it one pixel for each of the screen's, and scales the layout to fit.
@@ -64,11 +63,48 @@ fn fresh_pen(canvas: HTMLCanvasElement, scene: Scene) -> CanvasRenderingContext2
 
 fn whole_pixels(length: F64) -> Int { length.round().to_int_clamped(1, 16384) }
 
-fn draw_syrup(pen: CanvasRenderingContext2D, scene: Scene) {
-  var running = List<streams.Stream>()
-  for column, drops in scene.clues.spoonfuls { running.push(streams.from_spoon(column, drops)) }
-  if scene.tracing is some(tracing) { running += streams.through_slab(scene.clues.shape, tracing) }
-  flow.draw_streams(pen, running, scene.seconds)
+fn draw_pouring(pen: CanvasRenderingContext2D, scene: Scene) {
+  for column, drops in scene.clues.spoonfuls {
+    flow.draw_streams(pen, [streams.from_spoon(column, drops)], scene.seconds)
+  }
+}
+
+fn draw_overlay(pen: CanvasRenderingContext2D, scene: Scene) {
+  shape = scene.clues.shape
+  match scene.overlay {
+    :nothing => {}
+    :guess(tracing) => flow.draw_streams(pen, streams.through_slab(shape, tracing), scene.seconds)
+    :hint(trails, targets) => {
+      for trail in trails { arrows.draw_trail(pen, shape, trail, scene.seconds) }
+      for cell in targets { marks.draw_frame(pen, cell, arrows.rose) }
+    }
+    :soaking(tracing, seconds) => {
+      pen.save()
+      soak.clip_to_soaked(pen, scene.clues.puddles, seconds)
+      draw_soaked(pen, shape, tracing, scene.seconds)
+      pen.restore()
+    }
+  }
+}
+
+fn draw_soaked(pen: CanvasRenderingContext2D, shape: Shape, tracing: Tracing, seconds: F64) {
+  running = streams.through_slab(shape, tracing)
+  soak.draw_gold(pen, shape, running)
+  pastry.draw_texture(pen, shape)
+  flow.draw_streams(pen, running, seconds)
+  soak.draw_sparkles(pen, shape, seconds)
+  soak.draw_amounts(pen, shape, tracing)
+}
+
+// A finished slice shows only its nuts, without the player's working.
+fn draw_marks(pen: CanvasRenderingContext2D, scene: Scene) {
+  is_finished = scene.overlay is :soaking(_, _)
+  for cell in scene.clues.shape.cells() {
+    mark = scene.sheet.at(cell)
+    if mark.shade == :nut or not is_finished { marks.draw_mark(pen, cell, mark) }
+  }
+
+  if scene.cursor is some(cell) and not is_finished { marks.draw_frame(pen, cell, cursor_teal) }
 }
 
 fn draw_clues(pen: CanvasRenderingContext2D, clues: Clues) {
