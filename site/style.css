@@ -96,6 +96,7 @@ button { touch-action: manipulation }
   color: var(--primary-foreground);
 }
 
+.choices .primary { background: var(--gold) }
 .choices .hint { border-color: #d6336c; background: #8f1f48 }
 
 .keypad { display: grid; grid-template-columns: repeat(6, 1fr); gap: 0.375rem }
@@ -121,6 +122,7 @@ button { touch-action: manipulation }
 .slip .complaint { color: #a3231b; font-weight: 600 }
 
 .setting { display: grid; gap: 0.375rem; padding-top: 0.75rem; border-top: 1px solid var(--border) }
+.setting p { margin: 0 }
 .setting small { color: var(--muted-foreground) }
 
 @media (max-width: 56rem) {

@@ -4,6 +4,7 @@ import ./coach
 import ./commands
 import ./game
 import ./hand
+import ./menu { AnotherHelping, Menu }
 import ./toolbox { HistoryButtons, Toolbox }
 
 view Page() {
@@ -14,15 +15,18 @@ view Page() {
         "Syrup sinks straight through pastry, but a nut sends half to each side. Find the nuts."
       </p>
     </header>
-    <Board/>
+    <Board key={game.order}/>
     <div class="panel">
       if not game.is_solved {
         <Toolbox/>
         <HintButtons/>
+      } else {
+        <AnotherHelping/>
       }
       <Status/>
       <HistoryButtons/>
       <SyrupSwitch/>
+      <Menu/>
     </div>
   </main>
 }

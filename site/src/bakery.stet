@@ -8,6 +8,7 @@ import ./slab { Slab }
 // Even spoonfuls are commoner, since only they can be split. Eleven of the largest make 99, so no
 // amount ever needs a third digit.
 const spoon_sizes = [1, 2, 2, 3, 4, 4, 4, 5, 6, 6, 7, 8, 8, 8, 9]
+const last_number = 9999
 const slabs_tried = 300
 const samplings_tried = 2
 const fewest_samples = 2
@@ -22,8 +23,13 @@ pub table Portion | label: Str | columns: Size | rows: Size | nuts: Int {
   feast           | "Feast"    | 11            | 6          | 14
 }
 
-pub type OrderNumber = Int where 1 <= it <= 9999
+pub type OrderNumber = Int where 1 <= it <= last_number
 pub data Order { portion: Portion = :nibble, number: OrderNumber = 1 }
+
+// After the last number comes the first again.
+pub fn Order.moved_by(self, count: Int) -> Order {
+  Order { ..self, number: (@number - 1 + count).floor_mod(last_number) + 1 }
+}
 
 pub data Puzzle { slab: Slab, clues: Clues }
 

@@ -1,5 +1,6 @@
 // What the buttons and the keys do.
 import widgets/shortcuts { Command }
+import ./bakery { Order }
 import ./cell { Cell }
 import ./coach
 import ./game
@@ -31,6 +32,12 @@ pub fn perform(chosen: Action) {
     :redo => game.step_forward()
     :start_over => game.start_over()
   }
+}
+
+pub fn serve(order: Order) {
+  coach.dismiss()
+  hand.move_to(none)
+  game.open(order)
 }
 
 pub fn press(event: KeyEvent) {

@@ -1,12 +1,13 @@
 // The game in progress: which puzzle it is, and what the player has marked.
 import extra/undo
+import ./address
 import ./bakery { Order, bake }
 import ./hint { Hint }
 import ./sheet { Sheet }
 import ./tracing { Tracing }
 import ./trial { is_answer }
 
-pub var order = Order {}
+pub var order = address.requested_order() else Order {}
 live puzzle = bake(@order)
 pub live clues = @puzzle.clues
 pub live hidden_nuts = @puzzle.slab.nut_cells().size
@@ -22,6 +23,13 @@ pub fn show_syrup(is_shown: Bool) { @shows_syrup = is_shown }
 
 pub fn next_hint() -> Hint? {
   if @is_solved { none } else { hint.next_hint(@puzzle, @sheet) }
+}
+
+pub fn open(chosen: Order) {
+  @order = chosen
+  @sheet = Sheet(@clues.shape)
+  @history.clear()
+  address.show(chosen)
 }
 
 // Replaces the sheet, as one step that can be undone.

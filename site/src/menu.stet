@@ -1,0 +1,42 @@
+import icons { Icon }
+import ./bakery { Order, Portion }
+import ./commands { serve }
+import ./game
+
+pub view Menu() {
+  <nav class="setting" aria-label="Puzzles">
+    <div class="choices">
+      for portion in Portion.all {
+        <button aria-pressed={game.order.portion == portion} on.click={choose(portion)}>
+          {portion.label}
+        </button>
+      }
+    </div>
+    <div class="spread">
+      <button
+        class="ghost icon"
+        aria-label="Previous puzzle"
+        disabled={game.order.number == 1}
+        on.click={serve(game.order.moved_by(-1))}
+      >
+        <Icon name={icons.chevron_left}/>
+      </button>
+      <p><b>"{game.order.portion.label} no. {game.order.number}"</b></p>
+      <button class="ghost icon" aria-label="Next puzzle" on.click={serve(game.order.moved_by(1))}>
+        <Icon name={icons.chevron_right}/>
+      </button>
+    </div>
+  </nav>
+}
+
+fn choose(portion: Portion) {
+  if portion != game.order.portion { serve(Order { portion }) }
+}
+
+pub view AnotherHelping() {
+  <div class="choices">
+    <button class="primary" on.click={serve(game.order.moved_by(1))}>
+      "Another helping"<Icon name={icons.arrow_right}/>
+    </button>
+  </div>
+}
