@@ -122,7 +122,7 @@ button { touch-action: manipulation }
 .slip .complaint { color: #a3231b; font-weight: 600 }
 
 .setting { display: grid; gap: 0.375rem; padding-top: 0.75rem; border-top: 1px solid var(--border) }
-.setting p { margin: 0 }
+.setting p { display: flex; align-items: baseline; gap: 0.75rem; margin: 0 }
 .setting small { color: var(--muted-foreground) }
 
 @media (max-width: 56rem) {

@@ -1,4 +1,5 @@
 // Makes the puzzles. The same order always gets the same one.
+import json { Json }
 import random { Rng }
 import ./cell { Cell }
 import ./clues { Clues }
@@ -25,6 +26,7 @@ pub table Portion | label: Str | columns: Size | rows: Size | nuts: Int {
 
 pub type OrderNumber = Int where 1 <= it <= last_number
 pub data Order { portion: Portion = :nibble, number: OrderNumber = 1 }
+Order is Json
 
 // After the last number comes the first again.
 pub fn Order.moved_by(self, count: Int) -> Order {

@@ -1,44 +1,81 @@
 // The game in progress: which puzzle it is, and what the player has marked.
+import storage
 import extra/undo
 import ./address
-import ./bakery { Order, bake }
+import ./bakery { Order, Portion, bake }
 import ./hint { Hint }
+import ./pantry { Habits, SavedGame, key_of }
 import ./sheet { Sheet }
 import ./tracing { Tracing }
 import ./trial { is_answer }
 
-pub var order = address.requested_order() else Order {}
+pub var history = undo.History<Sheet>.new()
+
+live habits = storage.slot("habits", Habits {})
+
+// Undo mustn't erase what was done in another tab.
+live games = storage.records<SavedGame>("games", on.outside_change: @history.clear())
+
+pub var order = address.requested_order() else @habits.value.recent.last() else Order {}
 live puzzle = bake(@order)
 pub live clues = @puzzle.clues
 pub live hidden_nuts = @puzzle.slab.nut_cells().size
 
-pub var sheet = Sheet(@clues.shape)
-pub var history = undo.History<Sheet>.new()
-pub live is_solved = is_answer(@clues, @sheet.nuts())
+live saved = @games.all.get(key_of(@order))
 
-pub var shows_syrup = true
+pub live sheet = if @saved is some(saved) and saved.suits(@clues) {
+  saved.sheet
+} else {
+  Sheet(@clues.shape)
+}
+
 pub live tracing = Tracing(@clues.spoonfuls, @sheet.nuts())
+pub live is_solved = is_answer(@clues, @sheet.nuts())
+pub live solved_count = @games.all.count((_, game) => game.was_solved)
+pub live shows_syrup = @habits.value.shows_syrup
 
-pub fn show_syrup(is_shown: Bool) { @shows_syrup = is_shown }
+task note_first_order { note_order() }
+
+pub fn open(chosen: Order) {
+  @order = chosen
+  @history.clear()
+  note_order()
+}
+
+fn note_order() {
+  opened = @order
+  address.show(opened)
+  @habits.change(it => it.remember(opened))
+}
+
+pub fn last_order_of(portion: Portion) -> Order { @habits.value.last_of(portion) }
+pub fn show_syrup(is_shown: Bool) { @habits.change(it => it.shows_syrup = is_shown) }
 
 pub fn next_hint() -> Hint? {
   if @is_solved { none } else { hint.next_hint(@puzzle, @sheet) }
 }
 
-pub fn open(chosen: Order) {
-  @order = chosen
-  @sheet = Sheet(@clues.shape)
-  @history.clear()
-  address.show(chosen)
-}
-
 // Replaces the sheet, as one step that can be undone.
 pub fn change_to(take changed: Sheet) {
-  if changed == @sheet { return }
+  // A mark that was made before the saved games had loaded would replace one of them.
+  if changed == @sheet or @games.is_loading { return }
   @history.record(@sheet)
-  @sheet = changed
+  save(changed)
 }
 
 pub fn start_over() { change_to(Sheet(@clues.shape)) }
-pub fn step_back() { @history.undo(edit @sheet) }
-pub fn step_forward() { @history.redo(edit @sheet) }
+
+pub fn step_back() {
+  var restored = @sheet
+  if @history.undo(edit restored) { save(restored) }
+}
+
+pub fn step_forward() {
+  var restored = @sheet
+  if @history.redo(edit restored) { save(restored) }
+}
+
+fn save(take changed: Sheet) {
+  was_solved = @saved?.was_solved == true or is_answer(@clues, changed.nuts())
+  @games.set(key_of(@order), SavedGame { sheet: changed, was_solved })
+}

@@ -1,5 +1,5 @@
 import icons { Icon }
-import ./bakery { Order, Portion }
+import ./bakery { Portion }
 import ./commands { serve }
 import ./game
 
@@ -21,7 +21,10 @@ pub view Menu() {
       >
         <Icon name={icons.chevron_left}/>
       </button>
-      <p><b>"{game.order.portion.label} no. {game.order.number}"</b></p>
+      <p>
+        <b>"{game.order.portion.label} no. {game.order.number}"</b>
+        if game.solved_count > 0 { <small>"{game.solved_count} finished in all"</small> }
+      </p>
       <button class="ghost icon" aria-label="Next puzzle" on.click={serve(game.order.moved_by(1))}>
         <Icon name={icons.chevron_right}/>
       </button>
@@ -30,7 +33,7 @@ pub view Menu() {
 }
 
 fn choose(portion: Portion) {
-  if portion != game.order.portion { serve(Order { portion }) }
+  if portion != game.order.portion { serve(game.last_order_of(portion)) }
 }
 
 pub view AnotherHelping() {

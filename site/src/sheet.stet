@@ -1,3 +1,4 @@
+import json { Json }
 import ./cell { Cell, Shape }
 
 const max_penciled = 99
@@ -5,6 +6,7 @@ const max_penciled = 99
 pub type Shade = blank | nut | pastry
 pub type Penciled = Int where 0 <= it <= max_penciled
 pub data Mark { shade: Shade = :blank, drops: Penciled? = none }
+Mark is Json
 
 // A nut covers what was penciled in its cell, which shows again if the nut is taken away.
 pub fn Mark.shown_drops(self) -> Penciled? {
@@ -20,6 +22,8 @@ pub type Sheet { pub readonly marks: List<List<Mark>> }
       if row[c].shade == :nut { 0 < c < row.size - 1 and row[c - 1].shade != :nut }
     }
   }
+
+pub Sheet is Json
 
 pub fn Sheet.new(shape: Shape) -> Sheet {
   Sheet { marks: List.filled(shape.rows, List.filled(shape.columns, Mark {})) }

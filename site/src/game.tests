@@ -1,0 +1,59 @@
+import json
+import test_tabs
+import ./cell { Shape }
+import ./playing { click_cells, headline, open_game }
+
+with test_tabs
+
+test "each puzzle keeps its marks, and each portion its place" {
+  tab = open_game()
+  click_cells(tab, "D1 C2")
+  tab.click("Next puzzle")
+  expect headline(tab) == "0 of 3 nuts shaded"
+  tab.click("Slice")
+  tab.click("Nibble")
+  expect tab.is_visible("Nibble no. 2")
+  tab.click("Previous puzzle")
+  expect tab.is_visible("D1, nut") and tab.is_visible("C2, nut")
+}
+
+test "a later visit goes on from where the player was" {
+  tab = open_game("/?portion=slice&number=1")
+  click_cells(tab, "B1")
+  tab.click("Run syrup over my guess")
+  tab.visit("/")
+  expect tab.is_visible("Slice no. 1") and tab.is_visible("B1, nut")
+  expect not tab.is_checked("Run syrup over my guess")
+}
+
+test "a puzzle that's finished twice counts once" {
+  tab = open_game()
+  for _ in 0..2 {
+    click_cells(tab, "D1 C2 D3")
+    tab.click("Start over")
+    expect tab.is_visible("1 finished in all")
+  }
+}
+
+test "two tabs share a sheet, and neither undoes the other's marks" {
+  (first, second) = (open_game(), open_game())
+  click_cells(first, "D1")
+  click_cells(second, "C2")
+  expect headline(first) == "2 of 3 nuts shaded" and first.is_disabled("Undo")
+}
+
+test "a saved sheet that doesn't suit its puzzle is set aside" {
+  tab = open_game()
+  too_small = SavedGame { sheet: Sheet(Shape { rows: 1, columns: 3 }), was_solved: false }
+  tab.store_file("games/nibble-1", each(json.encode(too_small), "crumbs").bytes)
+  tab.reload()
+  click_cells(tab, "D1")
+  expect headline(tab) == "1 of 3 nuts shaded"
+}
+
+test "the game can be played when nothing can be saved" {
+  tab = open_game()
+  tab.set_storage_full(true)
+  click_cells(tab, "D1 C2 D3")
+  expect headline(tab) == "Soaked through!"
+}
