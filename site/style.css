@@ -125,6 +125,12 @@ button { touch-action: manipulation }
 .setting p { display: flex; align-items: baseline; gap: 0.75rem; margin: 0 }
 .setting small { color: var(--muted-foreground) }
 
+dialog.help { width: min(48rem, 100vw - 1.5rem); max-width: none; text-align: start }
+.help h2 { margin: 0; color: var(--gold); font: italic 700 1.8rem var(--font-heading) }
+.help canvas { display: block; width: 100% }
+.help figure { margin: 0 }
+.help li + li { margin-top: 0.5rem }
+
 @media (max-width: 56rem) {
   main {
     grid-template: "header" "board" "panel" / minmax(0, 1fr);

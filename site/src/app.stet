@@ -4,6 +4,7 @@ import ./coach
 import ./commands
 import ./game
 import ./hand
+import ./help { HelpButton }
 import ./menu { AnotherHelping, Menu }
 import ./toolbox { HistoryButtons, Toolbox }
 
@@ -14,6 +15,7 @@ view Page() {
       <p>
         "Syrup sinks straight through pastry, but a nut sends half to each side. Find the nuts."
       </p>
+      <HelpButton/>
     </header>
     <Board key={game.order}/>
     <div class="panel">

@@ -1,0 +1,89 @@
+import browser
+import icons { Icon }
+import widgets/dialog
+import widgets/shortcuts
+import ./cell { Cell }
+import ./clues { Clues }
+import ./commands
+import ./layout
+import ./paint/scene { Scene, paint }
+import ./sheet { Sheet }
+import ./slab { Slab }
+import ./tracing { Tracing }
+
+pub view HelpButton() {
+  var is_open = false
+
+  <button class="link" on.click={@is_open = true}>"How to play"</button>
+  if @is_open { <Help on.close={@is_open = false}/> }
+}
+
+view Help(on.close) {
+  <dialog.Dialog class="help" aria-label="The rules" on.close={on.close()}>
+    <div class="spread">
+      <h2>"How to play"</h2>
+      <button class="ghost icon" aria-label="Close" on.click={on.close()}>
+        <Icon name={icons.x}/>
+      </button>
+    </div>
+    <div class="columns">
+      <Example/>
+      <Rules/>
+    </div>
+    <details>
+      <summary>"Keys"</summary>
+      <p>
+        "The arrows move, Space uses the tool, and digits pencil an amount. A right click crosses off pastry."
+      </p>
+      <shortcuts.Sheet commands={commands.commands}/>
+    </details>
+  </dialog.Dialog>
+}
+
+view Rules() {
+  <ul>
+    <li>
+      "Shade the nuts that turn the spoonfuls into the puddles. There's one answer, and you never need to guess."
+    </li>
+    <li>
+      "Syrup sinks straight through pastry. A nut sends half into the cell on each side of it."
+    </li>
+    <li>
+      "A blue tile is a sample. It's pastry, and shows the drops that soak through it, counting any from the sides."
+    </li>
+    <li>"Syrup reaches every nut, and drops never break, so a nut always gets an even amount."</li>
+    <li>"Nuts never touch side by side, and never sit on the darker rim."</li>
+    <li>
+      "The running syrup follows your guess. Red figures show what it gives wherever it doesn't match yet."
+    </li>
+  </ul>
+}
+
+view Example() {
+  scene = example_scene()
+
+  <figure>
+    <canvas
+      role="img"
+      aria-label="A slab with one nut"
+      style.aspect-ratio={layout.width(scene.clues.shape) / layout.height(scene.clues.shape)}
+      on.mount={ResizeObserver(_ => paint(element, example_scene())).observe(element)}
+    ></canvas>
+    <figcaption>"The nut halves spoon B's 6 drops, so columns A and C gain 3 each."</figcaption>
+  </figure>
+}
+
+fn example_scene() -> Scene {
+  var slab = Slab([1, 6, 2, 3])
+  slab.add_layer([false, true, false, false])
+
+  var sheet = Sheet(slab.shape())
+  sheet.shade(Cell { row: 0, column: 1 }, :nut) catch _ { panic("the example's nut is lawful") }
+  Scene {
+    clues: Clues(slab, [Cell { row: 0, column: 2 }]),
+    sheet,
+    cursor: none,
+    overlay: :guess(Tracing(slab.spoonfuls(), slab.nuts)),
+    seconds: 0.0,
+  }
+}
