@@ -6,7 +6,7 @@ import ./coach
 import ./game
 import ./hand
 import ./layout
-import ./paint/scene { Overlay, Scene, paint }
+import ./paint/scene { Easel, Overlay, Scene }
 
 // Even the deepest slab has soaked through after this many seconds.
 const longest_soak = 15.0
@@ -56,13 +56,14 @@ view CellButton(cell: Cell) {
 }
 
 fn animate(canvas: HTMLCanvasElement) {
+  easel = Easel(canvas)
   var solved_at: F64? = none
   loop {
     now = (await Window.next_frame()) / 1000.0
     solved_at = if game.is_solved { solved_at else now } else { none }
     soaked_for = min(now - (solved_at else now), longest_soak)
     is_still = Window.matches_media("(prefers-reduced-motion: reduce)")
-    paint(canvas, if is_still { scene_at(0.0, longest_soak) } else { scene_at(now, soaked_for) })
+    easel.paint(if is_still { scene_at(0.0, longest_soak) } else { scene_at(now, soaked_for) })
   }
 }
 

@@ -69,3 +69,11 @@ test "with reduced motion, the slice is soaked at once" {
   click_cells(tab, "D1 C2 D3")
   expect is_soaked(tab, "B3")
 }
+
+test "the slab is painted afresh when the window changes size" {
+  tab = open_game()
+  tab.resize(390, 800, pixel_ratio: 3.0)
+  next_frame()
+  pastry = color_in(tab, "E3", across: 0.35, down: 0.3)
+  expect pastry.a == 255 and pastry.b > 130
+}

@@ -6,7 +6,7 @@ import ./cell { Cell }
 import ./clues { Clues }
 import ./commands
 import ./layout
-import ./paint/scene { Scene, paint }
+import ./paint/scene { Easel, Scene }
 import ./sheet { Sheet }
 import ./slab { Slab }
 import ./tracing { Tracing }
@@ -67,7 +67,7 @@ view Example() {
       role="img"
       aria-label="A slab with one nut"
       style.aspect-ratio={layout.width(scene.clues.shape) / layout.height(scene.clues.shape)}
-      on.mount={ResizeObserver(_ => paint(element, example_scene())).observe(element)}
+      on.mount={ResizeObserver(_ => Easel(element).paint(example_scene())).observe(element)}
     ></canvas>
     <figcaption>"The nut halves spoon B's 6 drops, so columns A and C gain 3 each."</figcaption>
   </figure>

@@ -12,6 +12,7 @@ import ./marks
 import ./measures
 import ./pastry
 import ./soak
+import ./still { Still }
 
 const cursor_teal = "#136770"
 
@@ -25,14 +26,24 @@ pub type Overlay =
 // Everything that one frame shows.
 pub data Scene { clues: Clues, sheet: Sheet, cursor: Cell?, overlay: Overlay, seconds: F64 }
 
-pub fn paint(canvas: HTMLCanvasElement, scene: Scene) {
-  pen = fresh_pen(canvas, scene) else return
+// An easel remembers its slab, so each puzzle needs one of its own.
+pub type Easel { canvas: HTMLCanvasElement, dry: Still, soaked: Still }
+
+pub fn Easel.new(canvas: HTMLCanvasElement) -> Easel {
+  Easel { canvas, dry: Still(), soaked: Still() }
+}
+
+pub fn Easel.paint(self, scene: Scene) {
+  pen = fresh_pen(@canvas, scene) else return
   shape = scene.clues.shape
-  measures.draw_tray(pen, shape)
-  pastry.draw_slab(pen, shape)
-  pastry.draw_texture(pen, shape)
+  @dry.draw(pen, still_pen => {
+    measures.draw_tray(still_pen, shape)
+    pastry.draw_slab(still_pen, shape)
+    pastry.draw_texture(still_pen, shape)
+  })
+
   draw_pouring(pen, scene)
-  draw_overlay(pen, scene)
+  @draw_overlay(pen, scene)
   pastry.draw_names(pen, shape)
   draw_clues(pen, scene.clues)
   draw_marks(pen, scene)
@@ -69,7 +80,7 @@ fn draw_pouring(pen: CanvasRenderingContext2D, scene: Scene) {
   }
 }
 
-fn draw_overlay(pen: CanvasRenderingContext2D, scene: Scene) {
+fn Easel.draw_overlay(self, pen: CanvasRenderingContext2D, scene: Scene) {
   shape = scene.clues.shape
   match scene.overlay {
     :nothing => {}
@@ -81,16 +92,25 @@ fn draw_overlay(pen: CanvasRenderingContext2D, scene: Scene) {
     :soaking(tracing, seconds) => {
       pen.save()
       soak.clip_to_soaked(pen, scene.clues.puddles, seconds)
-      draw_soaked(pen, shape, tracing, scene.seconds)
+      @draw_soaked(pen, shape, tracing, scene.seconds)
       pen.restore()
     }
   }
 }
 
-fn draw_soaked(pen: CanvasRenderingContext2D, shape: Shape, tracing: Tracing, seconds: F64) {
+fn Easel.draw_soaked(
+  self,
+  pen: CanvasRenderingContext2D,
+  shape: Shape,
+  tracing: Tracing,
+  seconds: F64,
+) {
   running = streams.through_slab(shape, tracing)
-  soak.draw_gold(pen, shape, running)
-  pastry.draw_texture(pen, shape)
+  @soaked.draw(pen, still_pen => {
+    soak.draw_gold(still_pen, shape, running)
+    pastry.draw_texture(still_pen, shape)
+  })
+
   flow.draw_streams(pen, running, seconds)
   soak.draw_sparkles(pen, shape, seconds)
   soak.draw_amounts(pen, shape, tracing)
