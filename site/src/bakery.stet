@@ -11,7 +11,7 @@ import ./slab { Slab }
 const spoon_sizes = [1, 2, 2, 3, 4, 4, 4, 5, 6, 6, 7, 8, 8, 8, 9]
 const last_number = 9999
 const slabs_tried = 300
-const samplings_tried = 2
+const slabs_sampled = 3
 const fewest_samples = 2
 
 // Without some looseness, a small portion would have only a handful of layouts.
@@ -38,10 +38,10 @@ pub data Puzzle { slab: Slab, clues: Clues }
 pub fn bake(order: Order) -> Puzzle {
   var rng = random.stream(order.number, Int(order.portion))
   slabs = List.filled_by(slabs_tried, _ => random_slab(edit rng, order.portion))
-  slab = slabs.min_by(tried => dullness(tried, order.portion)) else panic("no slab was tried")
-  samplings = List.filled_by(samplings_tried, _ => choose_samples(edit rng, slab))
-  sampled = samplings.min_by(cells => cells.size) else panic("no sampling was tried")
-  Puzzle { slab, clues: Clues(slab, sampled) }
+  finalists = slabs.sorted_by(slab => dullness(slab, order.portion))[..slabs_sampled]
+  puzzles =
+    finalists.map(slab => Puzzle { slab, clues: Clues(slab, choose_samples(edit rng, slab)) })
+  puzzles.min_by(puzzle => puzzle.clues.samples.size) else panic("no slab was sampled")
 }
 
 fn random_slab(edit rng: Rng, portion: Portion) -> Slab {

@@ -65,7 +65,7 @@ test "a puzzle has one answer, which can be deduced from a few samples" {
   expect count_answers(puzzle.clues, 0, puzzle.clues.spoonfuls) == 1
   expect solve(puzzle.clues).is_complete()
   expect puzzle.slab.nuts.all(layer => layer.has(true))
-  expect puzzle.clues.samples.size <= portion.rows * portion.columns / 5
+  expect puzzle.clues.samples.size <= portion.rows + 1
 }
 
 test "the same order gets the same puzzle, and the next gets another" {
