@@ -46,9 +46,17 @@ main > header { grid-area: header; margin-top: max(0rem, 50dvh - 24rem) }
 main > header p { margin: 0.5rem 0 0; color: var(--muted-foreground) }
 h1 { margin: 0; color: var(--gold); font-size: 2.6rem; font-style: italic; line-height: 1.05 }
 
-.board {
+/* The slab stays put under the pointer, however the panel beside it grows. */
+.stage {
   grid-area: board;
-  place-self: center;
+  position: sticky;
+  top: 1.25rem;
+  display: grid;
+  place-items: center;
+  height: max(100dvh - 2.5rem, 20rem);
+}
+
+.board {
   position: relative;
   width: min(100%, max(100dvh - 4rem, 20rem) * var(--aspect));
   aspect-ratio: var(--aspect);
@@ -81,7 +89,7 @@ h1 { margin: 0; color: var(--gold); font-size: 2.6rem; font-style: italic; line-
 }
 
 button { touch-action: manipulation }
-.choices button, .keypad button { border-color: var(--border); background: var(--card) }
+.choices button, .keypad button { border: 1px solid var(--border); background: var(--card) }
 .choices button:hover, .keypad button:hover { border-color: var(--gold) }
 
 .panel { grid-area: panel; display: grid; gap: 0.75rem; align-content: start }
@@ -123,12 +131,13 @@ button { touch-action: manipulation }
 
 .setting { display: grid; gap: 0.375rem; padding-top: 0.75rem; border-top: 1px solid var(--border) }
 .setting p { display: flex; align-items: baseline; gap: 0.75rem; margin: 0 }
+.setting > small { min-height: 2lh }
 .setting small { color: var(--muted-foreground) }
 
 dialog.help { width: min(48rem, 100vw - 1.5rem); max-width: none; text-align: start }
 .help h2 { margin: 0; color: var(--gold); font: italic 700 1.8rem var(--font-heading) }
 .help canvas { display: block; width: 100% }
-.help figure { margin: 0 }
+.help figure { display: grid; gap: 0.5rem; align-content: start; margin: 0 }
 .help li + li { margin-top: 0.5rem }
 
 @media (max-width: 56rem) {
@@ -142,5 +151,6 @@ dialog.help { width: min(48rem, 100vw - 1.5rem); max-width: none; text-align: st
   main > header { margin: 0; padding-inline: 0.5rem; text-align: center }
   h1 { font-size: 1.6rem }
   .panel { width: min(100%, 30rem); margin-inline: auto; padding-inline: 0.5rem }
+  .stage { position: static; height: auto }
   .board { width: min(100%, max(58dvh, 20rem) * var(--aspect)) }
 }

@@ -17,7 +17,7 @@ view Page() {
       </p>
       <HelpButton/>
     </header>
-    <Board key={game.order}/>
+    <div class="stage"><Board key={game.order}/></div>
     <div class="panel">
       if not game.is_solved {
         <Toolbox/>

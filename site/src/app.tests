@@ -21,3 +21,28 @@ test "the rules show an example, and keys don't reach the slab behind them" {
   tab.press("escape")
   expect tab.count(css("dialog")) == 0 and tab.name_of(cell("B1")) == "B1, nut"
 }
+
+test "the largest portion fits a phone, and takes taps" {
+  tab = open_game("/?portion=feast&number=1")
+  tab.resize(360, 740)
+  tab.tap("Pencil")
+  tab.tap(cell("K6"))
+  tab.tap("7")
+  expect tab.name_of(cell("K6")) == "K6, penciled 7"
+  expect not tab.overflows_horizontally(css("html"))
+}
+
+test "the slab doesn't move when the panel outgrows a short window" {
+  tab = open_game()
+  tab.resize(1280, 600)
+  before = tab.bounding_box(cell("A1"))
+  tab.click("Pencil")
+  expect tab.bounding_box(cell("A1")) == before
+}
+
+test "clicking and typing at random breaks nothing" {
+  set_time_limit(120s)
+  tab = open_game()
+  tab.set_frame_rate(1)
+  tab.run_random_steps(80)
+}

@@ -27,13 +27,13 @@ pub fn draw_names(pen: CanvasRenderingContext2D, shape: Shape) {
   for column in 0..shape.columns {
     at = Point { x: column_middle(column), y: (crust_y + filling_y) / 2.0 }
     pen.fill_style = "#7a3d0e"
-    oval(pen, at, 15.0, 12.0)
-    write(pen, column_name(column), at, labels(17), cream)
+    oval(pen, at, 17.0, 13.0)
+    write(pen, column_name(column), at, labels(20), cream)
   }
 
   for row in 0..shape.rows {
     at = Point { x: margin / 2.0, y: row_top(row) + cell_height / 2.0 }
-    write(pen, "{row + 1}", at, labels(19), "#b5d3cd")
+    write(pen, "{row + 1}", at, labels(22), "#b5d3cd")
   }
 }
 
