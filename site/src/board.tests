@@ -33,7 +33,7 @@ test "the syrup parts round a shaded nut, and matching puddles are ticked" {
 test "a nut that can't halve its syrup is tagged" {
   tab = open_game()
   click_cells(tab, "B1 D1")
-  expect tab.has_text(css(".panel"), "B1 can't halve 5.")
+  expect tab.has_text(css(".panel"), "So far B1 gets 5, which won't halve.")
   expect is_red(color_in(tab, "B1", across: 0.2, down: 0.42))
   expect not is_red(color_in(tab, "D1", across: 0.2, down: 0.42))
 }

@@ -54,7 +54,7 @@ view Rules() {
     <li>"Syrup reaches every nut, and drops never break, so a nut always gets an even amount."</li>
     <li>"Nuts never touch side by side, and never sit on the darker rim."</li>
     <li>
-      "The running syrup follows your guess. Red figures show what it gives wherever it doesn't match yet."
+      "The running syrup follows your guess. Red figures show what it gives wherever it doesn't match yet. A nut that's odd or dry may only be waiting for one above it."
     </li>
   </ul>
 }

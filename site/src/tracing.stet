@@ -30,6 +30,6 @@ pub fn Tracing.report(self, clues: Clues) -> Text {
   tally =
     "{puddles} of {clues.puddles.size} puddles and {samples} of {clues.samples.size} samples match."
   snag = clues.shape.cells().first_where(cell => @is_snagged(cell)) else return tally
-  if @arriving(snag) == 0 { return "{tally} No syrup reaches {snag.name()}." }
-  "{tally} {snag.name()} can't halve {@arriving(snag)}."
+  if @arriving(snag) == 0 { return "{tally} No syrup reaches {snag.name()} yet." }
+  "{tally} So far {snag.name()} gets {@arriving(snag)}, which won't halve."
 }

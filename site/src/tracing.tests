@@ -7,4 +7,6 @@ fn report_on(sketch: Str) -> Text {
 
 expect report_on("..... .....") == "1 of 5 puddles and 1 of 2 samples match."
 expect report_on(".o... ..o..") == "5 of 5 puddles and 2 of 2 samples match."
-expect report_on(".o... ...o.") == "2 of 5 puddles and 2 of 2 samples match. No syrup reaches D2."
+
+expect report_on(".o... ...o.")
+  == "2 of 5 puddles and 2 of 2 samples match. No syrup reaches D2 yet."
