@@ -90,3 +90,12 @@ test "a stray click doesn't spoil a finished slice" {
   click_cells(tab, "D1 C2 D3 D3 B1")
   expect headline(tab) == "Soaked through!"
 }
+
+test "a penciled amount is drawn in its cell, and a nut hides it" {
+  tab = open_game()
+  for key in ["down", "right", "5"] { tab.press(key) }
+  click_cells(tab, "B1")
+  expect is_green(color_in(tab, "B1", across: 0.15))
+  click_cells(tab, "B1")
+  expect color_in(tab, "B1", across: 0.2).b > 225 and color_in(tab, "C1", across: 0.2).b < 225
+}
