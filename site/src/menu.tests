@@ -45,3 +45,15 @@ test "an address that names no puzzle opens the first" {
   )
   expect tab.is_visible("Nibble no. 1")
 }
+
+// bakery.tests pins the puzzles in native code, and the page bakes them in JavaScript.
+test "an address opens the same puzzle in the browser" {
+  tab = open_game("/?portion=platter&number=9999")
+  expect tab.name_of(css("canvas"))
+    == "Spoonfuls: 9, 4, 8, 8, 8, 8, 8, 9, 8. Puddles: 16, 0, 6, 0, 17, 7, 8, 0, 16."
+  for (name, drops) in [("A4", 13), ("B1", 8), ("E4", 17), ("G4", 8)] {
+    expect tab.is_visible("{name}, sample of {drops}")
+  }
+
+  expect tab.count(css(".cells [aria-label*=sample]")) == 4
+}
