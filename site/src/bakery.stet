@@ -9,7 +9,7 @@ import ./slab { Slab }
 // Even spoonfuls are commoner, since only they can be split. Eleven of the largest make 99, so no
 // amount ever needs a third digit.
 const spoon_sizes = [1, 2, 2, 3, 4, 4, 4, 5, 6, 6, 7, 8, 8, 8, 9]
-const last_number = 9999
+pub const last_number = 9999
 const slabs_tried = 300
 const slabs_sampled = 3
 const fewest_samples = 2
