@@ -25,7 +25,24 @@ pub type Sheet { pub readonly marks: List<List<Mark>> }
 
 pub Sheet is Json
 
+pub spec fn Sheet.has_shape(self, shape: Shape) -> Bool {
+  @marks.size == shape.rows and every row in @marks { row.size == shape.columns }
+}
+
+// Whether this is the earlier sheet, apart from one cell.
+spec fn Sheet.differs_only_at(self, cell: Cell, earlier: Sheet) -> Bool {
+  @marks.size == earlier.marks.size and every r, row in earlier.marks {
+    @marks[r].size == row.size
+      and every c, mark in row { (r == cell.row and c == cell.column) or @marks[r][c] == mark }
+  }
+}
+
 pub fn Sheet.new(shape: Shape) -> Sheet {
+  claim result.has_shape(shape)
+  claim every row in result.marks {
+    every mark in row { mark == Mark { shade: :blank, drops: none } }
+  }
+
   Sheet { marks: List.filled(shape.rows, List.filled(shape.columns, Mark {})) }
 }
 
@@ -33,6 +50,11 @@ pub fn Sheet.at(self, cell: Cell) -> Mark { @marks[cell.row][cell.column] }
 
 // The shaded nuts, as a list for each layer.
 pub fn Sheet.nuts(self) -> List<List<Bool>> {
+  claim result.size == @marks.size
+  claim every r, row in @marks {
+    result[r].size == row.size and every c, mark in row { result[r][c] == (mark.shade == :nut) }
+  }
+
   @marks.map(row => row.map(mark => mark.shade == :nut))
 }
 
@@ -46,6 +68,10 @@ pub fn Sheet.shade(edit self, cell: Cell, shade: Shade) {
     and before[cell.column + 1].shade != :nut
   claim succeeds == (shade != :nut or has_room)
   claim if fails { identical(self, old self) } else { @at(cell).shade == shade }
+  claim @differs_only_at(cell, old self) and @at(cell).drops == old @at(cell).drops
+  claim if fails {
+    (fails :on_rim) == (cell.column == 0 or cell.column == before.size - 1)
+  }
 
   if shade == :nut {
     if cell.column == 0 or cell.column == @marks[cell.row].size - 1 { fail Refusal.on_rim }
@@ -56,7 +82,15 @@ pub fn Sheet.shade(edit self, cell: Cell, shade: Shade) {
 }
 
 pub fn Sheet.pencil(edit self, cell: Cell, drops: Penciled?) {
+  claim @differs_only_at(cell, old self)
+  claim @at(cell) == Mark { shade: old @at(cell).shade, drops }
+
   @marks[cell.row][cell.column].drops = drops
 }
 
-pub fn Sheet.erase(edit self, cell: Cell) { @marks[cell.row][cell.column] = Mark {} }
+pub fn Sheet.erase(edit self, cell: Cell) {
+  claim @differs_only_at(cell, old self)
+  claim @at(cell) == Mark { shade: :blank, drops: none }
+
+  @marks[cell.row][cell.column] = Mark {}
+}

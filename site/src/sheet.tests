@@ -22,3 +22,10 @@ test "a nut covers a penciled amount without losing it" {
   sheet.erase(at("C1"))
   expect sheet == blank_sheet()
 }
+
+test "crosses and amounts aren't counted as nuts" {
+  var sheet = blank_sheet()
+  sheet.shade(at("B1"), :pastry)
+  sheet.pencil(at("D1"), 0)
+  expect sheet.nut_count() == 0
+}
