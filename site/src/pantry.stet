@@ -11,6 +11,14 @@ pub fn key_of(order: Order) -> Text { "{order.portion.name}-{order.number}" }
 
 // What's saved may come from another version of the page, whose puzzles were different.
 pub fn SavedGame.suits(self, clues: Clues) -> Bool {
+  require clues.samples.all(sample => clues.shape.has(sample.cell))
+
+  // The player can't erase a sample, so a mark that was loaded onto one would be stuck there.
+  claim result
+    == (@sheet.has_shape(clues.shape) and every sample in clues.samples {
+      @sheet.marks[sample.cell.row][sample.cell.column] == Mark { shade: :blank, drops: none }
+    })
+
   @sheet.marks.size == clues.shape.rows
     and @sheet.marks.all(row => row.size == clues.shape.columns)
     and clues.samples.all(sample => @sheet.at(sample.cell) == Mark {})
