@@ -47,3 +47,39 @@ test "the other reasons give their numbers the right way round" {
   expect answer_for(:floods(stretch, at("B1"), 8), "B1", :pastry)
     == "It would spill in half of 8, but there's only room for 3 drops. So B1 is pastry."
 }
+
+fn question_for(reason: Reason) -> Text {
+  question(:deduce(Step { reason, findings: [] }), Shape { rows: 5, columns: 9 })
+}
+
+test question_for {
+  :rises(at("B4"), 5, 1)     => "B4 has 5 drops. How much of that came from above?"
+  :rises(at("B4"), 0, 0)     => "B4 has no syrup. How much of that came from above?"
+  :sinks(at("H1"), 1, 8)     => "H1 gets 1 drop from above. How much soaks through it?"
+  :sinks(at("H2"), 6, 0)     => "H2 gets 6 drops from above. How much soaks through it?"
+  :unsplittable(at("F3"), 5) => "F3 gets 5 drops from above. Could it be a nut?"
+  :unsplittable(at("F3"), 0) => "F3 gets no syrup from above. Could it be a nut?"
+  :crowded(at("C2"))         => "Look around the nut at C2. Which cells can't be nuts?"
+}
+
+test "a stretch in the middle of a column is named by the cells whose amounts it gives" {
+  stretch = Stretch { top: at("D2"), bottom: at("D4"), entering: 3, leaving: 9, joining: 4 }
+  expect question_for(:floods(stretch, at("C3"), 8))
+    == "D4 has 9 drops. Back up the column, D1 has 3, and nuts that you've found add 4. What if C3 were a nut?"
+  expect answer_for(:floods(stretch, at("C3"), 8), "C3", :pastry)
+    == "It would spill in half of 8, but there's only room for 2 drops. So C3 is pastry."
+}
+
+test "a dry cell and the cells around a nut are ruled out by the rule that applies" {
+  expect answer_for(:unsplittable(at("F3"), 0), "F3", :pastry)
+    == "Syrup reaches every nut. So F3 is pastry."
+  findings = ["B2", "D2", "C3"].map(name => Finding { cell: at(name), fact: :pastry })
+  expect step_answer(Step { reason: :crowded(at("C2")), findings })
+    == "Nuts never touch side by side, and no syrup could reach one that's right under another. So B2, D2 and C3 are pastry."
+}
+
+test answer {
+  :mend(at("C2"), :stray_nut)    => "There's no nut at C2."
+  :mend(at("C2"), :crossed_nut)  => "C2 shouldn't have been crossed off."
+  :mend(at("C2"), :wrong_amount) => "The amount that was penciled in C2 is wrong."
+}
