@@ -71,7 +71,7 @@ fn account(stretch: Stretch, shape: Shape) -> Text {
   joined = if stretch.joining == 0 {
     ""
   } else {
-    ", and nuts that you've found add {stretch.joining}"
+    ", and the spills known so far add {stretch.joining}"
   }
 
   "{bottom} has {drops(stretch.leaving)}. Back up the column, {top} has {stretch.entering}{joined}."

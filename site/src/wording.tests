@@ -22,7 +22,7 @@ test "the first nibble is explained from its puddles back to its spoons" {
     "Nothing drips through a nut. So B3 and E3 are pastry.",
     "Puddle D has no syrup. Back up the column, D2 has 4. Where did the rest go?",
     "Only a nut takes syrup out of a column, and D3 is the one place left for it. So D3 is a nut.",
-    "Puddle E has 11 drops. Back up the column, spoon E has 7, and nuts that you've found add 2. Where did the extra 2 come from?",
+    "Puddle E has 11 drops. Back up the column, spoon E has 7, and the spills known so far add 2. Where did the extra 2 come from?",
     "Only a nut alongside could spill that 2 in, and D1 is the one place left for it. So D1 is a nut.",
     "Puddle F has 2 drops. Back up the column, spoon F has 2. Did any more spill in from the side?",
     "That stretch is all pastry, and every drop in it is accounted for. So E1 and E2 are pastry.",
@@ -65,7 +65,7 @@ test question_for {
 test "a stretch in the middle of a column is named by the cells whose amounts it gives" {
   stretch = Stretch { top: at("D2"), bottom: at("D4"), entering: 3, leaving: 9, joining: 4 }
   expect question_for(:floods(stretch, at("C3"), 8))
-    == "D4 has 9 drops. Back up the column, D1 has 3, and nuts that you've found add 4. What if C3 were a nut?"
+    == "D4 has 9 drops. Back up the column, D1 has 3, and the spills known so far add 4. What if C3 were a nut?"
   expect answer_for(:floods(stretch, at("C3"), 8), "C3", :pastry)
     == "It would spill in half of 8, but there's only room for 2 drops. So C3 is pastry."
 }
@@ -82,4 +82,11 @@ test answer {
   :mend(at("C2"), :stray_nut)    => "There's no nut at C2."
   :mend(at("C2"), :crossed_nut)  => "C2 shouldn't have been crossed off."
   :mend(at("C2"), :wrong_amount) => "The amount that was penciled in C2 is wrong."
+}
+
+// G3 has been shaded by now, and spills 3, so the nuts that have been found add 9.
+test "a found nut's spill isn't said to be counted while its amount is unknown" {
+  expect walk_through(Order { portion: :feast, number: 6 }).has(
+    "F5 has 19 drops. Back up the column, F2 has 10, and the spills known so far add 6. Where did the extra 3 come from?"
+  )
 }
