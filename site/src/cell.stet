@@ -24,7 +24,17 @@ pub fn Shape.is_rim(self, cell: Cell) -> Bool { cell.column == 0 or cell.column 
 
 // Every cell, in reading order.
 pub fn Shape.cells(self) -> List<Cell> {
-  List.filled_by(@rows * @columns, i => Cell { row: i / @columns, column: i % @columns })
+  claim every cell in result { @has(cell) }
+  claim every row in 0..@rows {
+    every column in 0..@columns { result.has(Cell { row, column }) }
+  }
+
+  cells = List.filled_by(@rows * @columns, i => Cell { row: i / @columns, column: i % @columns })
+  prove every row in 0..@rows {
+    every column in 0..@columns { cells[row * @columns + column] == Cell { row, column } }
+  }
+
+  cells
 }
 
 expect Cell { row: 1, column: 2 }.name() == "C2"
