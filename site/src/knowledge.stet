@@ -34,7 +34,10 @@ pub spec fn Knowledge.is_true_of(self, slab: Slab) -> Bool {
     }
   }
 
-  @shape == slab.shape() and are_shades_true and are_amounts_true
+  @shape == slab.shape()
+    and @amounts.size == slab.levels.size
+    and are_shades_true
+    and are_amounts_true
 }
 
 pub fn Knowledge.new(clues: Clues) -> Knowledge {
