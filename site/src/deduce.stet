@@ -2,6 +2,7 @@
 import ./cell { Cell }
 import ./clues { Clues }
 import ./knowledge { Finding, Knowledge }
+import ./slab { Slab, rules_at }
 import ./stretch { Stretch, stretches }
 import ./syrup { can_split }
 
@@ -26,26 +27,68 @@ pub type Reason =
 
 pub data Step { reason: Reason, findings: List<Finding> }
 
+// Whether the figures and the nut that a reason cites are the slab's own.
+pub spec fn Reason.is_true_of(self, slab: Slab) -> Bool {
+  match self {
+    :drips => true
+    :gained(stretch, _) | :lost(stretch, _) | :balanced(stretch) => stretch.is_true_of(slab)
+    :floods(stretch, source, arriving) =>
+      stretch.is_true_of(slab) and arriving == slab.passes(source.row - 1, source.column)
+    :rises(Cell { row, column }, drops, joining) =>
+      drops == slab.passes(row, column) and joining == slab.joins(row, column)
+    :sinks(Cell { row, column }, drops, joining) =>
+      drops == slab.passes(row - 1, column) and joining == slab.joins(row, column)
+    :crowded(nut) => slab.is_nut(nut.row, nut.column)
+    :unsplittable(cell, arriving) => arriving == slab.passes(cell.row - 1, cell.column)
+  }
+}
+
+pub spec fn Step.is_true_of(self, slab: Slab) -> Bool {
+  @reason.is_true_of(slab) and every finding in @findings { finding.is_true_of(slab) }
+}
+
+// A step isn't a guess if it's true of every slab that fits what's known.
+pub spec fn Step.follows_from(self, known: Knowledge) -> Bool {
+  opaque
+  every slab: Slab {
+    if known.is_true_of(slab) { @is_true_of(slab) }
+  }
+}
+
 // Every step that can be taken now. Those that find a nut come early, and the search goes from the
 // puddles upward.
 pub fn steps(known: Knowledge) -> List<Step> {
+  claim every step in result { step.follows_from(known) }
+
   runs = stretches(known)
   cells = known.shape.cells().reversed()
   var found: List<Step> = [drips(known)]
   found += runs.filter_map(stretch => gained(known, stretch))
+  prove every step in found { step.follows_from(known) }
   found += runs.filter_map(stretch => lost(known, stretch))
+  prove every step in found { step.follows_from(known) }
   found += runs.filter_map(stretch => balanced(known, stretch))
+  prove every step in found { step.follows_from(known) }
   found += cells.filter_map(cell => crowded(known, cell))
+  prove every step in found { step.follows_from(known) }
   found += cells.filter_map(cell => rises(known, cell))
+  prove every step in found { step.follows_from(known) }
   found += cells.filter_map(cell => unsplittable(known, cell))
+  prove every step in found { step.follows_from(known) }
   found += runs.filter_map(stretch => floods(known, stretch))
+  prove every step in found { step.follows_from(known) }
   found += cells.filter_map(cell => sinks(known, cell))
+  prove every step in found { step.follows_from(known) }
   found.retain(step => not step.findings.is_empty())
   found
 }
 
 // Takes steps until there are none left.
 pub fn solve(clues: Clues) -> Knowledge {
+  claim every slab: Slab {
+    if clues.is_true_of(slab) { result.is_true_of(slab) }
+  }
+
   var known = Knowledge(clues)
   loop {
     findings = steps(known).flat_map(step => step.findings)
@@ -60,11 +103,24 @@ fn rule_out(known: Knowledge, cells: [Cell], reason: Reason) -> Step {
 }
 
 fn drips(known: Knowledge) -> Step {
+  claim result.follows_from(known)
+
   lowest = known.shape.cells().filter(cell => cell.row == known.shape.rows - 1)
-  rule_out(known, lowest.filter(cell => known.amount(cell) != 0), :drips)
+  wet = lowest.filter(cell => known.amount(cell) != 0)
+  prove every cell in wet { known.amount(cell) is some(drops) and drops != 0 }
+  prove every slab: Slab {
+    if known.is_true_of(slab) {
+      every cell in wet { not slab.is_nut(cell.row, cell.column) }
+    }
+  }
+
+  rule_out(known, wet, :drips)
 }
 
 fn gained(known: Knowledge, stretch: Stretch) -> Step? {
+  proved require stretch.follows_from(known)
+  claim if result is some(step) { step.follows_from(known) }
+
   [source] = stretch.sources else return none
   if stretch.surplus() <= 0 { return none }
 
@@ -80,17 +136,26 @@ fn gained(known: Knowledge, stretch: Stretch) -> Step? {
 }
 
 fn lost(known: Knowledge, stretch: Stretch) -> Step? {
+  proved require stretch.follows_from(known)
+  claim if result is some(step) { step.follows_from(known) }
+
   [drain] = stretch.drains else return none
   if stretch.surplus() >= 0 or not known.is_open(drain) { return none }
   Step { reason: :lost(stretch, drain), findings: [Finding { cell: drain, fact: :nut }] }
 }
 
 fn balanced(known: Knowledge, stretch: Stretch) -> Step? {
+  proved require stretch.follows_from(known)
+  claim if result is some(step) { step.follows_from(known) }
+
   if stretch.surplus() != 0 or not stretch.drains.is_empty() { return none }
   rule_out(known, stretch.sources, :balanced(stretch))
 }
 
 fn floods(known: Knowledge, stretch: Stretch) -> Step? {
+  proved require stretch.follows_from(known)
+  claim if result is some(step) { step.follows_from(known) }
+
   if not stretch.drains.is_empty() { return none }
   for source in stretch.sources {
     arriving = known.amount(source.above()) else continue
@@ -103,17 +168,23 @@ fn floods(known: Knowledge, stretch: Stretch) -> Step? {
 }
 
 fn crowded(known: Knowledge, cell: Cell) -> Step? {
+  claim if result is some(step) { step.follows_from(known) }
+
   if known.shade(cell) != :nut { return none }
   rule_out(known, [cell.above(), cell.left(), cell.right(), cell.below()], :crowded(cell))
 }
 
 fn unsplittable(known: Knowledge, cell: Cell) -> Step? {
+  claim if result is some(step) { step.follows_from(known) }
+
   arriving = try known.amount(cell.above())
   if can_split(arriving) { return none }
   rule_out(known, [cell], :unsplittable(cell, arriving))
 }
 
 fn rises(known: Knowledge, cell: Cell) -> Step? {
+  claim if result is some(step) { step.follows_from(known) }
+
   if known.shade(cell) != :pastry or known.amount(cell.above()) is not none { return none }
   (drops, joining) = (try known.amount(cell), try known.joining(cell))
   finding = Finding { cell: cell.above(), fact: :holds(drops - joining) }
@@ -121,6 +192,8 @@ fn rises(known: Knowledge, cell: Cell) -> Step? {
 }
 
 fn sinks(known: Knowledge, cell: Cell) -> Step? {
+  claim if result is some(step) { step.follows_from(known) }
+
   if known.shade(cell) != :pastry or known.amount(cell) is not none { return none }
   (drops, joining) = (try known.amount(cell.above()), try known.joining(cell))
   finding = Finding { cell, fact: :holds(drops + joining) }

@@ -22,6 +22,9 @@ pub type Knowledge {
   // The spoonfuls come first, so a cell's amount is one row further down than its shade.
   amounts: List<List<Int?>>,
 }
+  // The puddles are always known.
+  claim @amounts.size == @shape.rows + 1
+  claim every puddle in @amounts[@shape.rows] { puddle is not none }
 
 pub spec fn Knowledge.is_true_of(self, slab: Slab) -> Bool {
   are_shades_true = every r, row in @shades {
@@ -34,10 +37,7 @@ pub spec fn Knowledge.is_true_of(self, slab: Slab) -> Bool {
     }
   }
 
-  @shape == slab.shape()
-    and @amounts.size == slab.levels.size
-    and are_shades_true
-    and are_amounts_true
+  @shape == slab.shape() and are_shades_true and are_amounts_true
 }
 
 pub fn Knowledge.new(clues: Clues) -> Knowledge {
@@ -111,6 +111,7 @@ pub fn Knowledge.is_complete(self) -> Bool { not @shape.cells().any(cell => @is_
 
 // The drops that leave a cell. The cell above the first row stands for the spoon.
 pub fn Knowledge.amount(self, cell: Cell) -> Int? {
+  claim if cell.row == @shape.rows - 1 { result is not none }
   claim every slab: Slab {
     if @is_true_of(slab) and result is some(drops) { drops == slab.passes(cell.row, cell.column) }
   }

@@ -70,7 +70,7 @@ pub fn Slab.nut_cells(self) -> List<Cell> { @shape().cells().filter(cell => @has
 // The drops that soak through a cell, which for a nut is 0.
 pub fn Slab.amount(self, cell: Cell) -> Int { @levels[cell.row + 1][cell.column] }
 
-// Claims use the next three, which go on past the edges as dry pastry. Row -1 is the spoons.
+// Claims use the next four, which go on past the edges as dry pastry. Row -1 is the spoons.
 pub spec fn Slab.is_nut(self, r: Int, c: Int) -> Bool {
   0 <= r < @nuts.size and 0 <= c < @levels[0].size and @nuts[r][c]
 }
@@ -87,8 +87,11 @@ pub spec fn Slab.spills(self, r: Int, c: Int) -> Int {
   if @is_nut(r, c) { @passes(r - 1, c) / 2 } else { 0 }
 }
 
+pub spec fn Slab.joins(self, r: Int, c: Int) -> Int { @spills(r, c - 1) + @spills(r, c + 1) }
+
 // The slab's rules, as they apply to one cell.
 pub proof fn rules_at(slab: Slab, r: Int, c: Int) {
+  about slab.is_nut(r, c)
   claim if slab.is_nut(r, c) {
     0 < c < slab.levels[0].size - 1 and not slab.is_nut(r, c - 1) and not slab.is_nut(r, c + 1)
   }
@@ -100,6 +103,6 @@ pub proof fn rules_at(slab: Slab, r: Int, c: Int) {
   }
 
   claim if 0 <= r < slab.nuts.size and 0 <= c < slab.levels[0].size and not slab.is_nut(r, c) {
-    slab.passes(r, c) == slab.passes(r - 1, c) + slab.spills(r, c - 1) + slab.spills(r, c + 1)
+    slab.passes(r, c) == slab.passes(r - 1, c) + slab.joins(r, c)
   }
 }

@@ -35,6 +35,13 @@ pub spec fn Stretch.balances_at(self, row: Int, slab: Slab) -> Bool {
   passed == received or (is_drained and passed < received)
 }
 
+pub spec fn Stretch.follows_from(self, known: Knowledge) -> Bool {
+  opaque
+  every slab: Slab {
+    if known.is_true_of(slab) { @is_true_of(slab) }
+  }
+}
+
 fn Stretch.extend_to(edit self, known: Knowledge, cell: Cell) {
   claim @top == old @top and @entering == old @entering and @bottom == cell
   claim every slab: Slab {
@@ -55,11 +62,7 @@ fn Stretch.extend_to(edit self, known: Knowledge, cell: Cell) {
 
 // Cuts every column into stretches, and gives those nearest the puddles first.
 pub fn stretches(known: Knowledge) -> List<Stretch> {
-  claim every slab: Slab {
-    if known.is_true_of(slab) {
-      every stretch in result { stretch.is_true_of(slab) }
-    }
-  }
+  claim every stretch in result { stretch.follows_from(known) }
 
   var found = List<Stretch>()
   for top in known.shape.cells() {
