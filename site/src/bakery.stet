@@ -4,6 +4,7 @@ import random { Rng }
 import ./cell { Cell }
 import ./clues { Clues }
 import ./deduce { solve }
+import ./sampling { all_pastry_pins_down, pins_down }
 import ./slab { Slab }
 
 // Even spoonfuls are commoner, since only they can be split. Eleven of the largest make 99, so no
@@ -36,6 +37,12 @@ pub fn Order.moved_by(self, count: Int) -> Order {
 pub data Puzzle { slab: Slab, clues: Clues }
 
 pub fn bake(order: Order) -> Puzzle {
+  // The clues fit the hidden nuts, and no others.
+  claim result.clues.is_true_of(result.slab)
+  claim every other: Slab {
+    if result.clues.is_true_of(other) { other.nuts == result.slab.nuts }
+  }
+
   var rng = random.stream(order.number, Int(order.portion))
   slabs = List.filled_by(slabs_tried, _ => random_slab(edit rng, order.portion))
   finalists = slabs.sorted_by(slab => dullness(slab, order.portion))[..slabs_sampled]
@@ -73,11 +80,16 @@ fn looseness(slab: Slab, nut: Cell) -> Int {
 
 // Starts by sampling all the pastry, and drops each sample that the solver can do without.
 fn choose_samples(edit rng: Rng, slab: Slab) -> List<Cell> {
+  claim pins_down(result, slab)
+
   var pastry = slab.shape().cells().filter(cell => not slab.has_nut(cell))
   rng.shuffle(edit pastry)
 
+  proof all_pastry_pins_down(pastry, slab)
   var sampled = copy pastry
   for cell in pastry {
+    invariant pins_down(sampled, slab)
+
     if sampled.size <= fewest_samples { break }
     fewer = sampled.filter(other => other != cell)
     if solve(Clues(slab, fewer)).is_complete() { sampled = fewer }

@@ -1,4 +1,5 @@
 import ./cell { Cell, Shape }
+import ./sampling { looks_like }
 import ./slab { Slab }
 
 // A cell that's known to be pastry, and the drops that soak through it.
@@ -21,6 +22,7 @@ pub spec fn Clues.is_true_of(self, slab: Slab) -> Bool {
 pub fn Clues.new(slab: Slab, sampled: [Cell]) -> Clues {
   require sampled.all(cell => slab.shape().has(cell) and not slab.has_nut(cell))
   claim result.is_true_of(slab)
+  claim every other: Slab { result.is_true_of(other) == looks_like(other, slab, sampled) }
 
   Clues {
     shape: slab.shape(),

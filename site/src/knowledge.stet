@@ -107,7 +107,18 @@ pub fn Knowledge.shade(self, cell: Cell) -> Shade {
 
 // Whether a cell could still be either a nut or pastry.
 pub fn Knowledge.is_open(self, cell: Cell) -> Bool { @shade(cell) == :blank }
-pub fn Knowledge.is_complete(self) -> Bool { not @shape.cells().any(cell => @is_open(cell)) }
+
+pub fn Knowledge.is_complete(self) -> Bool {
+  claim if result {
+    every one: Slab {
+      every other: Slab {
+        if @is_true_of(one) and @is_true_of(other) { one.nuts == other.nuts }
+      }
+    }
+  }
+
+  not @shape.cells().any(cell => @is_open(cell))
+}
 
 // The drops that leave a cell. The cell above the first row stands for the spoon.
 pub fn Knowledge.amount(self, cell: Cell) -> Int? {
