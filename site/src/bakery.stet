@@ -5,7 +5,9 @@ import ./cell { Cell }
 import ./clues { Clues }
 import ./deduce { solve }
 import ./sampling { all_pastry_pins_down, pins_down }
+import ./sheet { Sheet }
 import ./slab { Slab }
+import ./trial { is_answer }
 
 // Even spoonfuls are commoner, since only they can be split. Eleven of the largest make 99, so no
 // amount ever needs a third digit.
@@ -49,6 +51,19 @@ pub fn bake(order: Order) -> Puzzle {
   puzzles =
     finalists.map(slab => Puzzle { slab, clues: Clues(slab, choose_samples(edit rng, slab)) })
   puzzles.min_by(puzzle => puzzle.clues.samples.size) else panic("no slab was sampled")
+}
+
+// In every puzzle, a sheet wins exactly when its shaded cells are the hidden nuts.
+pub proof fn only_the_hidden_nuts_win(order: Order, sheet: Sheet) {
+  claim if bake(order) returns puzzle
+      and sheet.has_shape(puzzle.clues.shape)
+      and sheet.nuts() returns shaded {
+    if is_answer(puzzle.clues, shaded) returns wins {
+      wins == every r, row in sheet.marks {
+        every c, mark in row { (mark.shade == :nut) == puzzle.slab.is_nut(r, c) }
+      }
+    }
+  }
 }
 
 fn random_slab(edit rng: Rng, portion: Portion) -> Slab {

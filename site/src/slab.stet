@@ -106,3 +106,22 @@ pub proof fn rules_at(slab: Slab, r: Int, c: Int) {
     slab.passes(r, c) == slab.passes(r - 1, c) + slab.joins(r, c)
   }
 }
+
+// Any nuts that keep the rules make a Slab, so a claim about every Slab leaves none out.
+pub proof fn lawful_nuts_make_a_slab(nuts: List<List<Bool>>, levels: List<List<Int>>) {
+  require levels.size == nuts.size + 1
+  require every level in levels { level.size == levels[0].size }
+  require every layer in nuts { layer.size == levels[0].size }
+  require every drops in levels[0] { drops >= 0 }
+  require every r in 0..nuts.size { levels[r + 1] == sink(levels[r], nuts[r]) }
+  require every r in 0..nuts.size { is_lawful(levels[r], nuts[r]) }
+  claim any slab: Slab { slab.nuts == nuts and slab.levels == levels }
+
+  prove every r in 0..levels.size { levels[r].sum() == levels[0].sum() }
+  prove every r in 0..levels.size {
+    every drops in levels[r] { drops >= 0 }
+  }
+
+  made = Slab { nuts, levels }
+  prove made.nuts == nuts and made.levels == levels
+}

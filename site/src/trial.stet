@@ -2,7 +2,7 @@
 // comparing it with the hidden slab, so one that agrees with every clue is never called wrong.
 import ./cell { Cell, Shape }
 import ./clues { Clues }
-import ./slab { Slab }
+import ./slab { Slab, lawful_nuts_make_a_slab }
 import ./syrup { is_lawful, sink }
 
 // The syrup that arrives at each layer, and then the puddles. If an odd amount lands on a nut, the
@@ -31,8 +31,17 @@ pub fn is_answer(clues: Clues, nuts: [List<Bool>]) -> Bool {
   }
 
   claim result == (keeps_rules and poured[nuts.size] == clues.puddles and fits_samples)
+  claim if clues.spoonfuls.all(drops => drops >= 0) {
+    result == any slab: Slab { slab.nuts == nuts and clues.is_true_of(slab) }
+  }
 
   levels = pour(clues.spoonfuls, nuts)
+  prove every slab: Slab {
+    if slab.nuts == nuts and clues.is_true_of(slab) { slab.levels == levels }
+  } by {
+    pouring_repeats(slab, levels, nuts.size)
+  }
+
   for row, layer in nuts {
     if not is_lawful(levels[row], layer) { return false }
   }
@@ -42,6 +51,7 @@ pub fn is_answer(clues: Clues, nuts: [List<Bool>]) -> Bool {
     if nuts[row][column] or levels[row + 1][column] != sample.drops { return false }
   }
 
+  proof if clues.spoonfuls.all(drops => drops >= 0) { lawful_nuts_make_a_slab(nuts, levels) }
   levels[nuts.size] == clues.puddles
 }
 
