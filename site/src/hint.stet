@@ -5,13 +5,43 @@ import ./cell { Cell }
 import ./clues { Clues }
 import ./deduce { Step, steps }
 import ./knowledge { Finding, Knowledge }
-import ./sheet { Shade, Sheet }
+import ./sheet { Mark, Shade, Sheet }
 import ./slab { Slab }
 
 pub type Mistake = stray_nut | crossed_nut | wrong_amount
 pub type Hint = mend(cell: Cell, mistake: Mistake) | deduce(step: Step)
 
+// An amount that a nut covers doesn't count.
+pub spec fn is_right(mark: Mark, r: Int, c: Int, slab: Slab) -> Bool {
+  is_amount_right = if mark.drops is some(drops) { drops == slab.passes(r, c) } else { true }
+  match mark.shade {
+    :nut => slab.is_nut(r, c)
+    :pastry => not slab.is_nut(r, c) and is_amount_right
+    :blank => is_amount_right
+  }
+}
+
+pub spec fn is_all_right(sheet: Sheet, slab: Slab) -> Bool {
+  every r, row in sheet.marks {
+    every c, mark in row { is_right(mark, r, c, slab) }
+  }
+}
+
 pub fn next_hint(puzzle: Puzzle, sheet: Sheet) -> Hint? {
+  spec slab = puzzle.slab
+  spec is_in_play = puzzle.clues.is_true_of(slab) and sheet.has_shape(puzzle.clues.shape)
+
+  // A wrong mark is always pointed out first, and a right one never is.
+  claim if is_in_play {
+    (result is some(:mend(_, _))) == not is_all_right(sheet, slab)
+  }
+
+  claim if is_in_play and result is some(:mend(cell, _)) {
+    not is_right(sheet.at(cell), cell.row, cell.column, slab)
+  }
+
+  claim if is_in_play and result is some(:deduce(step)) { step.is_true_of(slab) }
+
   for cell in puzzle.clues.shape.cells().reversed() {
     if mistake_at(puzzle.slab, sheet, cell) is some(mistake) { return Hint.mend(cell, mistake) }
   }
@@ -20,6 +50,8 @@ pub fn next_hint(puzzle: Puzzle, sheet: Sheet) -> Hint? {
 }
 
 fn mistake_at(slab: Slab, sheet: Sheet, cell: Cell) -> Mistake? {
+  claim (result is none) == is_right(sheet.at(cell), cell.row, cell.column, slab)
+
   mark = sheet.at(cell)
   if mark.shade == :nut and not slab.has_nut(cell) { return :stray_nut }
   if mark.shade == :pastry and slab.has_nut(cell) { return :crossed_nut }
@@ -28,6 +60,10 @@ fn mistake_at(slab: Slab, sheet: Sheet, cell: Cell) -> Mistake? {
 }
 
 fn read_sheet(clues: Clues, sheet: Sheet) -> Knowledge {
+  claim every slab: Slab {
+    if clues.is_true_of(slab) and is_all_right(sheet, slab) { result.is_true_of(slab) }
+  }
+
   var known = Knowledge(clues)
   for cell in clues.shape.cells() {
     mark = sheet.at(cell)
@@ -41,6 +77,8 @@ fn read_sheet(clues: Clues, sheet: Sheet) -> Knowledge {
 
 // The steps that lead to another nut, without those that turn out to be beside the point.
 fn route_to_nut(start: Knowledge) -> List<Step> {
+  claim every step in result { step.follows_from(start) }
+
   var route = steps_until_nut(start)
   for i in reverse 0..route.size - 1 {
     shorter = route[..i] + route[i + 1..]
@@ -51,8 +89,16 @@ fn route_to_nut(start: Knowledge) -> List<Step> {
 }
 
 fn steps_until_nut(take known: Knowledge) -> List<Step> {
+  claim every step in result { step.follows_from(known) }
+
   var taken = List<Step>()
   while steps(known).first() is some(step) {
+    invariant every slab: Slab {
+      if (old known).is_true_of(slab) { known.is_true_of(slab) }
+    }
+
+    invariant every earlier in taken { earlier.follows_from(old known) }
+
     taken.push(step)
     if step.findings.any(finding => finding.fact == :nut) { return taken }
     known.learn_all(step.findings)
@@ -72,6 +118,13 @@ fn can_follow(take known: Knowledge, route: [Step]) -> Bool {
 
 // Marks what the hint says, on the sheet that it was chosen for.
 pub fn Hint.apply(self, edit sheet: Sheet) {
+  // Taking a true hint never puts a wrong mark on a sheet that had none.
+  claim every slab: Slab {
+    if self is :deduce(step) and step.is_true_of(slab) and is_all_right(old sheet, slab) {
+      is_all_right(sheet, slab)
+    }
+  }
+
   match self {
     :mend(cell, :wrong_amount) => sheet.pencil(cell, none)
     :mend(cell, _) => shade_truly(edit sheet, cell, :blank)
@@ -80,6 +133,10 @@ pub fn Hint.apply(self, edit sheet: Sheet) {
 }
 
 fn mark_finding(edit sheet: Sheet, finding: Finding) {
+  claim every slab: Slab {
+    if finding.is_true_of(slab) and is_all_right(old sheet, slab) { is_all_right(sheet, slab) }
+  }
+
   match finding.fact {
     :nut => shade_truly(edit sheet, finding.cell, :nut)
     :pastry => shade_truly(edit sheet, finding.cell, :pastry)
