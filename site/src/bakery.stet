@@ -45,6 +45,12 @@ pub fn bake(order: Order) -> Puzzle {
     if result.clues.is_true_of(other) { other.nuts == result.slab.nuts }
   }
 
+  // The solver finishes, unless no sample could be dropped. slow/every_puzzle.stet covers that
+  // case.
+  claim if solve(result.clues) returns known {
+    known.is_complete() or result.clues.samples.size == pastry_cells(result.slab).size
+  }
+
   var rng = random.stream(order.number, Int(order.portion))
   slabs = List.filled_by(slabs_tried, _ => random_slab(edit rng, order.portion))
   finalists = slabs.sorted_by(slab => dullness(slab, order.portion))[..slabs_sampled]
@@ -96,14 +102,16 @@ fn looseness(slab: Slab, nut: Cell) -> Int {
 // Starts by sampling all the pastry, and drops each sample that the solver can do without.
 fn choose_samples(edit rng: Rng, slab: Slab) -> List<Cell> {
   claim pins_down(result, slab)
+  claim result.size == pastry_cells(slab).size or solve(Clues(slab, result)).is_complete()
 
-  var pastry = slab.shape().cells().filter(cell => not slab.has_nut(cell))
+  var pastry = pastry_cells(slab)
   rng.shuffle(edit pastry)
 
   proof all_pastry_pins_down(pastry, slab)
   var sampled = copy pastry
   for cell in pastry {
     invariant pins_down(sampled, slab)
+    invariant sampled.size == pastry.size or solve(Clues(slab, sampled)).is_complete()
 
     if sampled.size <= fewest_samples { break }
     fewer = sampled.filter(other => other != cell)
@@ -111,4 +119,8 @@ fn choose_samples(edit rng: Rng, slab: Slab) -> List<Cell> {
   }
 
   sampled
+}
+
+fn pastry_cells(slab: Slab) -> List<Cell> {
+  slab.shape().cells().filter(cell => not slab.has_nut(cell))
 }
