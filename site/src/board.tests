@@ -1,6 +1,9 @@
 import test_tabs { BrowserTab, css, wait }
+import ./bakery { Order, Portion, Puzzle, bake }
+import ./fixtures { names }
+import ./paint/soak
 import ./playing {
-  click_cells, color_in, is_green, is_red, is_syrup, message, next_frame, open_game,
+  click_cells, color_in, is_green, is_red, is_syrup, is_teal, message, next_frame, open_game,
 }
 
 with test_tabs
@@ -8,16 +11,19 @@ with test_tabs
 const columns = ["A", "B", "C", "D", "E", "F"]
 
 // It looks in two places, since a glint may be passing over one.
-fn wet_columns(tab: BrowserTab, row: Int) -> Text {
-  columns
-    .filter(
-      column => [0.37, 0.49].any(down => is_syrup(color_in(tab, "{column}{row}", down: down)))
-    )
-    .join("")
+fn is_wet(tab: BrowserTab, name: Str) -> Bool {
+  [0.37, 0.49].any(down => is_syrup(color_in(tab, name, down: down)))
 }
 
+fn wet_columns(tab: BrowserTab, row: Int) -> Text {
+  columns.filter(column => is_wet(tab, "{column}{row}")).join("")
+}
+
+// Whether the puddle under a cell of the lowest layer is ticked.
+fn is_ticked_under(tab: BrowserTab, name: Str) -> Bool { is_green(color_in(tab, name, down: 2.19)) }
+
 fn ticked_puddles(tab: BrowserTab) -> Text {
-  columns.filter(column => is_green(color_in(tab, "{column}3", down: 2.19))).join("")
+  columns.filter(column => is_ticked_under(tab, "{column}3")).join("")
 }
 
 test "the syrup parts round a shaded nut, and matching puddles are ticked" {
@@ -76,4 +82,53 @@ test "the slab is painted afresh when the window changes size" {
   next_frame()
   pastry = color_in(tab, "E3", across: 0.35, down: 0.3)
   expect pastry.a == 255 and pastry.b > 130
+}
+
+fn open_portion(portion: Portion) -> (BrowserTab, Puzzle) {
+  (open_game("/?portion={portion.name}&number=1"), bake(Order { portion }))
+}
+
+test "each portion's nuts, samples and streams are drawn in their own cells" {
+  set_time_limit(120s)
+  (tab, puzzle) = open_portion(each(Portion.all))
+  (slab, cells) = (puzzle.slab, puzzle.clues.shape.cells())
+
+  // The lowest layer is left unshaded, so that the slice isn't finished.
+  upper = cells.filter(cell => slab.shape().has(cell.below()))
+  nuts = upper.filter(cell => slab.has_nut(cell))
+  click_cells(tab, names(nuts))
+  expect cells.filter(cell => is_green(color_in(tab, cell.name()))) == nuts
+  expect cells.filter(cell => is_teal(color_in(tab, cell.name(), down: -0.24)))
+    == cells.filter(cell => puzzle.clues.sample_at(cell) is not none)
+  expect upper.filter(cell => is_wet(tab, cell.name()))
+    == upper.filter(cell => slab.amount(cell) > 0)
+}
+
+test "each portion soaks down to its base, with reduced motion or without" {
+  set_time_limit(120s)
+  (tab, puzzle) = open_portion(each(Portion.all))
+  is_still = each(false, true)
+  tab.set_reduced_motion(is_still)
+  click_cells(tab, names(puzzle.slab.nut_cells()))
+
+  shape = puzzle.clues.shape
+  lowest = shape.cells().filter(cell => cell.row == shape.rows - 1).map(cell => cell.name())
+  if not is_still {
+    expect not lowest.any(name => is_soaked_to_base(tab, name))
+    tab.set_frame_rate(1)
+    wait(12s)
+  }
+
+  expect lowest.filter(name => is_soaked_to_base(tab, name)) == lowest
+  expect lowest.filter(name => is_ticked_under(tab, name)) == lowest
+}
+
+// It looks in two places, since a sparkle may be over one.
+fn is_soaked_to_base(tab: BrowserTab, name: Str) -> Bool {
+  [-0.35, 0.35].any(across => color_in(tab, name, across: across, down: 0.45).b < 110)
+}
+
+test "the soak's clock runs for long enough in every portion" {
+  portion = each(Portion.all)
+  expect soak.is_through(bake(Order { portion }).clues.shape, longest_soak)
 }
