@@ -8,6 +8,8 @@ import ./brush { fade, figures, grain, oval, write }
 const graphite = "#3c4350"
 
 pub fn draw_mark(pen: CanvasRenderingContext2D, cell: Cell, mark: Mark) {
+  claim before write(_, text, _, _, _) { mark.drops is some(drops) and text == "{drops}" }
+
   match mark.shade {
     :nut => draw_nut(pen, cell)
     :pastry => draw_cross(pen, center(cell).plus(-32.0, -25.0))

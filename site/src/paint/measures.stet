@@ -8,6 +8,9 @@ import ./brush {
 }
 
 pub fn draw_spoon(pen: CanvasRenderingContext2D, column: Int, drops: Int) {
+  claim before write(_, text, _, _, _) { text == "{drops}" }
+  claim write.calls.size == 1
+
   bowl = Point { x: column_middle(column) + 4.0, y: spoon_y }
   tilt = 0.42
   pen.fill_style = fade(pen, 0.0, spoon_y, ["#f4f8f5", "#8fa2a0"])
@@ -39,6 +42,9 @@ pub fn draw_tray(pen: CanvasRenderingContext2D, shape: Shape) {
 }
 
 pub fn draw_puddle(pen: CanvasRenderingContext2D, shape: Shape, column: Int, drops: Int) {
+  claim before write(_, text, _, _, _) { text == "{drops}" }
+  claim write.calls.size == 1
+
   at = Point { x: column_middle(column), y: puddle_y(shape) }
   if drops == 0 {
     write(pen, "0", at, figures(33), "#f0c9ad")
@@ -58,6 +64,9 @@ pub fn draw_puddle(pen: CanvasRenderingContext2D, shape: Shape, column: Int, dro
 
 // A sample is marked by a little glazed tile.
 pub fn draw_sample(pen: CanvasRenderingContext2D, sample: Sample) {
+  claim before write(_, text, _, _, _) { text == "{sample.drops}" }
+  claim write.calls.size == 1
+
   at = center(sample.cell)
   pen.fill_style = "rgb(61 31 8 / 0.3)"
   oval(pen, at.plus(0.0, 3.0), 27.0, 27.0)

@@ -128,6 +128,13 @@ fn draw_marks(pen: CanvasRenderingContext2D, scene: Scene) {
 }
 
 fn draw_clues(pen: CanvasRenderingContext2D, clues: Clues) {
+  claim before measures.draw_spoon(_, column, drops) { clues.spoonfuls.get(column) == drops }
+  claim before measures.draw_puddle(_, _, column, drops) { clues.puddles.get(column) == drops }
+  claim before measures.draw_sample(_, sample) { clues.samples.has(sample) }
+  claim measures.draw_spoon.calls.size == clues.spoonfuls.size
+  claim measures.draw_puddle.calls.size == clues.puddles.size
+  claim measures.draw_sample.calls.size == clues.samples.size
+
   for column, drops in clues.spoonfuls { measures.draw_spoon(pen, column, drops) }
   for column, drops in clues.puddles { measures.draw_puddle(pen, clues.shape, column, drops) }
   for sample in clues.samples { measures.draw_sample(pen, sample) }

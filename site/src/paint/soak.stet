@@ -58,6 +58,10 @@ pub fn draw_gold(pen: CanvasRenderingContext2D, shape: Shape, streams: [Stream])
 }
 
 pub fn draw_amounts(pen: CanvasRenderingContext2D, shape: Shape, tracing: Tracing) {
+  claim before write(_, text, at, _, _) {
+    any center(cell) returned middle { identical(at, middle) and text == "{tracing.leaving(cell)}" }
+  }
+
   for cell in shape.cells() {
     if tracing.leaving(cell) == 0 { continue }
     at = center(cell)
