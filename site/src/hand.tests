@@ -25,6 +25,20 @@ test "a nut is refused on the rim, beside a nut and on a sample, with the reason
   expect is_teal(color_in(tab, "D2", across: 0.2)) and headline(tab) == "1 of 3 nuts shaded"
 }
 
+// A sheet with a mark on a sample is set aside, so one such slip would wipe all the other marks.
+test "no key marks a sample, or disturbs the marks elsewhere" {
+  tab = open_game()
+  tab.click("Pencil")
+  click_cells(tab, "B1")
+  tab.press("x")
+  click_cells(tab, "D2")
+  for key in ["n", "x", "4", "backspace", "delete"] {
+    tab.press(key)
+    expect message(tab) == "D2 was sampled. It's pastry, with 4 drops."
+    expect tab.name_of(cell("B1")) == "B1, pastry"
+  }
+}
+
 test "pastry is crossed off with its tool or with a right click" {
   tab = open_game()
   tab.right_click(cell("B1"))

@@ -1,6 +1,7 @@
 import random
 import ./bakery { Order, Portion, bake }
 import ./fixtures { at }
+import ./pantry { SavedGame }
 
 fn scribble(puzzle: Puzzle, seed: Int) -> Sheet {
   var rng = random.new(seed), sheet = Sheet(puzzle.clues.shape)
@@ -38,6 +39,7 @@ test "hints lead to the hidden nuts, from a clean sheet or a scribbled one" {
     before = copy sheet
     hint.apply(edit sheet)
     expect sheet != before
+    expect SavedGame { sheet, was_solved: false }.suits(puzzle.clues)
   }
 
   expect sheet.nuts() == puzzle.slab.nuts
