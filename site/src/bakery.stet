@@ -111,7 +111,6 @@ fn choose_samples(edit rng: Rng, slab: Slab) -> List<Cell> {
   var sampled = copy pastry
   for cell in pastry {
     invariant pins_down(sampled, slab)
-    invariant sampled.size == pastry.size or solve(Clues(slab, sampled)).is_complete()
 
     if sampled.size <= fewest_samples { break }
     fewer = sampled.filter(other => other != cell)

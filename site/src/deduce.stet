@@ -2,7 +2,7 @@
 import ./cell { Cell }
 import ./clues { Clues }
 import ./knowledge { Finding, Knowledge }
-import ./slab { Slab, rules_at }
+import ./slab { Slab }
 import ./stretch { Stretch, stretches }
 import ./syrup { can_split }
 
@@ -55,30 +55,36 @@ pub spec fn Step.follows_from(self, known: Knowledge) -> Bool {
   }
 }
 
+pub spec fn all_follow(found: [Step], known: Knowledge) -> Bool {
+  every step in found { step.follows_from(known) }
+}
+
 // Every step that can be taken now. Those that find a nut come early, and the search goes from the
 // puddles upward.
 pub fn steps(known: Knowledge) -> List<Step> {
-  claim every step in result { step.follows_from(known) }
+  claim all_follow(result, known)
 
   runs = stretches(known)
   cells = known.shape.cells().reversed()
+
+  // The proof is far quicker when it takes one kind of step at a time.
   var found: List<Step> = [drips(known)]
   found += runs.filter_map(stretch => gained(known, stretch))
-  prove every step in found { step.follows_from(known) }
+  prove all_follow(found, known)
   found += runs.filter_map(stretch => lost(known, stretch))
-  prove every step in found { step.follows_from(known) }
+  prove all_follow(found, known)
   found += runs.filter_map(stretch => balanced(known, stretch))
-  prove every step in found { step.follows_from(known) }
+  prove all_follow(found, known)
   found += cells.filter_map(cell => crowded(known, cell))
-  prove every step in found { step.follows_from(known) }
+  prove all_follow(found, known)
   found += cells.filter_map(cell => rises(known, cell))
-  prove every step in found { step.follows_from(known) }
+  prove all_follow(found, known)
   found += cells.filter_map(cell => unsplittable(known, cell))
-  prove every step in found { step.follows_from(known) }
+  prove all_follow(found, known)
   found += runs.filter_map(stretch => floods(known, stretch))
-  prove every step in found { step.follows_from(known) }
+  prove all_follow(found, known)
   found += cells.filter_map(cell => sinks(known, cell))
-  prove every step in found { step.follows_from(known) }
+  prove all_follow(found, known)
   found.retain(step => not step.findings.is_empty())
   found
 }
@@ -107,7 +113,6 @@ fn drips(known: Knowledge) -> Step {
 
   lowest = known.shape.cells().filter(cell => cell.row == known.shape.rows - 1)
   wet = lowest.filter(cell => known.amount(cell) != 0)
-  prove every cell in wet { known.amount(cell) is some(drops) and drops != 0 }
   prove every slab: Slab {
     if known.is_true_of(slab) {
       every cell in wet { not slab.is_nut(cell.row, cell.column) }

@@ -3,7 +3,7 @@
 import ./bakery { Puzzle }
 import ./cell { Cell }
 import ./clues { Clues }
-import ./deduce { Step, steps }
+import ./deduce { Step, all_follow, steps }
 import ./knowledge { Finding, Knowledge }
 import ./sheet { Mark, Shade, Sheet }
 import ./slab { Slab }
@@ -77,7 +77,7 @@ fn read_sheet(clues: Clues, sheet: Sheet) -> Knowledge {
 
 // The steps that lead to another nut, without those that turn out to be beside the point.
 fn route_to_nut(start: Knowledge) -> List<Step> {
-  claim every step in result { step.follows_from(start) }
+  claim all_follow(result, start)
 
   var route = steps_until_nut(start)
   for i in reverse 0..route.size - 1 {
@@ -89,7 +89,7 @@ fn route_to_nut(start: Knowledge) -> List<Step> {
 }
 
 fn steps_until_nut(take known: Knowledge) -> List<Step> {
-  claim every step in result { step.follows_from(known) }
+  claim all_follow(result, known)
 
   var taken = List<Step>()
   while steps(known).first() is some(step) {
@@ -97,7 +97,7 @@ fn steps_until_nut(take known: Knowledge) -> List<Step> {
       if (old known).is_true_of(slab) { known.is_true_of(slab) }
     }
 
-    invariant every earlier in taken { earlier.follows_from(old known) }
+    invariant all_follow(taken, old known)
 
     taken.push(step)
     if step.findings.any(finding => finding.fact == :nut) { return taken }

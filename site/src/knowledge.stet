@@ -1,7 +1,7 @@
 import ./cell { Cell, Shape }
 import ./clues { Clues }
 import ./sheet { Shade }
-import ./slab { Slab, rules_at }
+import ./slab { Slab }
 
 pub type Fact = nut | pastry | holds(drops: Int)
 pub data Finding { cell: Cell, fact: Fact }
@@ -65,8 +65,6 @@ pub fn Knowledge.new(clues: Clues) -> Knowledge {
 pub fn Knowledge.learn(edit self, cell: Cell, fact: Fact) {
   claim every slab: Slab {
     if old @is_true_of(slab) and Finding { cell, fact }.is_true_of(slab) { @is_true_of(slab) }
-  } by {
-    rules_at(slab, cell.row, cell.column)
   }
 
   match fact {
@@ -97,8 +95,6 @@ pub fn Knowledge.shade(self, cell: Cell) -> Shade {
     if @is_true_of(slab) and result != :blank {
       (result == :nut) == slab.is_nut(cell.row, cell.column)
     }
-  } by {
-    rules_at(slab, cell.row, cell.column)
   }
 
   if not @shape.has(cell) or @shape.is_rim(cell) { return :pastry }

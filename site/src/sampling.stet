@@ -37,8 +37,8 @@ pub proof fn all_pastry_pins_down(sampled: [Cell], slab: Slab) {
   }
 }
 
-// The other slab has no room for an extra nut. Nor can it lack one, or the pastry beside that nut
-// would come up short. So the layers match, from the top down.
+// The other slab has no room for an extra nut, and can't lack one. So the layers match, from the
+// top down.
 proof fn layers_match(other: Slab, slab: Slab, depth: Int) {
   require other.nuts.size == slab.nuts.size and other.levels[0] == slab.levels[0]
   require every r in 0..slab.nuts.size {
@@ -53,6 +53,8 @@ proof fn layers_match(other: Slab, slab: Slab, depth: Int) {
   r = depth - 1
   layers_match(other, slab, r)
   prove every c in 0..slab.levels[0].size { other.nuts[r][c] == slab.nuts[r][c] } by {
+    // The pastry on a nut's left is sampled. It gets no more from its far side, so it needs this
+    // nut.
     if slab.is_nut(r, c) {
       prove shows_same(other, slab, r, c - 1)
       prove other.spills(r, c - 2) <= slab.spills(r, c - 2)

@@ -89,7 +89,7 @@ pub spec fn Slab.spills(self, r: Int, c: Int) -> Int {
 
 pub spec fn Slab.joins(self, r: Int, c: Int) -> Int { @spills(r, c - 1) + @spills(r, c + 1) }
 
-// The slab's rules, as they apply to one cell.
+// The slab's rules, as they apply to one cell. Any proof that mentions `is_nut` gets them.
 pub proof fn rules_at(slab: Slab, r: Int, c: Int) {
   about slab.is_nut(r, c)
   claim if slab.is_nut(r, c) {

@@ -1,6 +1,6 @@
 import ./cell { Cell }
 import ./knowledge { Knowledge }
-import ./slab { Slab, rules_at }
+import ./slab { Slab }
 
 // A run of cells down one column, between two amounts that are known. Its books have to balance,
 // which is where most deductions come from.
@@ -49,8 +49,6 @@ fn Stretch.extend_to(edit self, known: Knowledge, cell: Cell) {
     if known.is_true_of(slab) and known.shape.has(cell) and follows_on {
       @balances_at(cell.row, slab)
     }
-  } by {
-    rules_at(slab, cell.row, cell.column)
   }
 
   @bottom = cell
@@ -84,8 +82,6 @@ fn stretch_from(known: Knowledge, top: Cell, entering: Int) -> Stretch {
 
   var stretch = Stretch { top, bottom: top, entering }, cell = top
   loop {
-    invariant stretch.top == top and stretch.entering == entering
-    invariant cell.column == top.column and cell.row >= top.row
     invariant every slab: Slab {
       if known.is_true_of(slab) and entering == slab.passes(top.row - 1, top.column) {
         stretch.balances_at(cell.row - 1, slab)

@@ -62,10 +62,6 @@ pub proof fn hidden_nuts_are_an_answer(slab: Slab, sampled: [Cell]) {
   claim if Clues(slab, sampled) returns clues and pour(slab.spoonfuls(), slab.nuts) returns _ {
     if is_answer(clues, slab.nuts) returns is_accepted { is_accepted }
   }
-
-  if pour(slab.spoonfuls(), slab.nuts) returns levels {
-    pouring_repeats(slab, levels, slab.nuts.size)
-  }
 }
 
 proof fn pouring_repeats(slab: Slab, levels: [List<Int>], depth: Int) {
