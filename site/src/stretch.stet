@@ -32,7 +32,8 @@ pub spec fn Stretch.balances_at(self, row: Int, slab: Slab) -> Bool {
   received = @entering + @joining + @sources.sum(source => slab.spills(source.row, source.column))
   is_drained = any drain in @drains { slab.is_nut(drain.row, drain.column) }
   passed = slab.passes(row, @top.column)
-  passed == received or (is_drained and passed < received)
+  received == @entering + range_list(@top.row, row + 1).sum(r => slab.joins(r, @top.column))
+    and (passed == received or (is_drained and passed < received))
 }
 
 pub spec fn Stretch.follows_from(self, known: Knowledge) -> Bool {
@@ -45,7 +46,9 @@ pub spec fn Stretch.follows_from(self, known: Knowledge) -> Bool {
 fn Stretch.extend_to(edit self, known: Knowledge, cell: Cell) {
   claim @top == old @top and @entering == old @entering and @bottom == cell
   claim every slab: Slab {
-    follows_on = cell.column == @top.column and (old self).balances_at(cell.row - 1, slab)
+    follows_on = cell.column == @top.column
+      and cell.row >= @top.row
+      and (old self).balances_at(cell.row - 1, slab)
     if known.is_true_of(slab) and known.shape.has(cell) and follows_on {
       @balances_at(cell.row, slab)
     }
