@@ -24,19 +24,37 @@ Proved, for every slab that the code can make:
 - No nut is beside another, or in the first or last column.
 - Syrup reaches every nut, and in an even amount.
 
+Proved about every puzzle:
+
+- It has just one answer. A sheet wins exactly when its shaded cells are the hidden nuts.
+- Each step of the solver is true of every slab that fits the clues, so it never guesses.
+- The solver finishes, if the generator dropped even one sample. A puzzle with all its pastry sampled is left to the run over every puzzle, below.
+
 Proved about play:
 
-- A nut that you shade is refused if it's in the first or last column or beside another, and your sheet stays as it was. Refusing marks on a sample is only tested.
-- An answer is accepted exactly when it keeps the rules above and gives every puddle and sample. The hidden nuts are always accepted.
+- An answer is accepted exactly when it keeps the rules above and gives every puddle and sample.
+- A nut that you shade is refused exactly when it's in the first or last column or beside another, and your sheet then stays as it was. Refusing marks on a sample is only tested.
+- Shading, penciling and erasing change just the one cell. Shading keeps its penciled amount, and penciling keeps its shade.
+- A saved sheet is judged fit to load exactly when it's the puzzle's size and has no mark on a sample. Saving and loading it are only tested.
+- If any mark is wrong, the next hint points to a wrong one, and no hint calls a right one wrong. Naming the kind of mistake, and taking that mark back, are only tested.
+- Any other hint is true of the hidden slab, in what it finds and in the amounts that it reasons from, and "Show me" adds no wrong mark. Putting it into words is only tested, and so is that there's always another hint.
+- The numeral that's painted for a spoon, a puddle, a sample, a penciled cell or a soaked one is the amount that the painter was given for it. What it's given, and where the numeral lands, are only tested for a few.
 
-The proofs are about calls that return, and don't rule out a panic.
+The proofs are about calls that return, and don't rule out a panic or an endless loop. They stop short of the page's handlers and views.
 
 Only tested:
 
-- Each puzzle has nuts, has just one answer, and can be solved without guessing. The generator only drops a sample if its solver can do without it, and a separate search checks the first ten puzzles of each portion.
-- Hints are true, and lead to the answer from a clean sheet or a scribbled one.
+- A number always gives the same puzzle, which addresses and saved marks rely on. The gate pins the first hundred and the last of each portion.
+- A puzzle has a nut in every layer, can be baked without a panic, and can be finished by hints alone. The gate tries 40 of each portion, where a separate search also counts the answers, and follows the hints from a scribbled sheet in eight.
+- The words of every kind of hint, with their figures.
 - The page passes your marks to those rules, and its controls, words, Undo and saving work.
-- The picture. Tests read back pixels of the nuts, streams, ticks, puddles, hint trails and gold, and a few numerals. The other numerals have only been looked at.
+- The picture. Tests read back pixels of the nuts, samples, streams, ticks and gold in every portion, and of the puddles, hint trails and a few numerals in a Nibble. The red figures of a wrong guess have only been looked at.
+
+Checked at run time: a saved sheet is set aside as it's read if it has a nut on the rim or beside another.
+
+**The run over every puzzle** makes the first two of those tests on all 39,996, from clean sheets, and checks that the solver finishes each. It takes about seven minutes on four cores, so the gate leaves it out. Run it after any change to the generator, the solver or the hints:
+
+    stet run slow/every_puzzle.stet
 
 ## Where the brief was silent
 
@@ -48,12 +66,13 @@ Only tested:
 
 ## The code
 
-It's all in site/src, with tests beside the files that they check.
+The page is all in site/src, with tests beside the files that they check.
 
 | Part | Files |
 |-|-|
-| The proved rules | syrup, slab, sheet, trial |
-| Making puzzles | cell, clues, bakery |
+| The rules | syrup, slab, sheet, trial |
+| Making puzzles | cell, clues, sampling, bakery |
+| Checking puzzles, for tests and the slow run | audit |
 | Deduction and hints | knowledge, stretch, deduce, hint, wording, trail |
 | The page's state | game, hand, coach, commands, pantry, address |
 | The picture | layout, tracing, streams, paint/ |
