@@ -1,17 +1,18 @@
 #!/usr/bin/env python3
-"""Saved marks outlast a visit on which the browser wouldn't read them."""
+"""If the browser won't read the saved games, the player is told and can play on, and nothing that
+they do replaces one."""
 from support.chromium import open_tab
 
 NIBBLE = "/?portion=nibble&number=1"
+WARNING = "Your saved games couldn't be read"
 
 # The browser keeps the saved games in IndexedDB.
 REFUSE = """
     window.isRefusing = true
     const openDatabase = indexedDB.open.bind(indexedDB)
     indexedDB.open = (...names) => {
-        if (!isRefusing) return openDatabase(...names)
-        window.hasRefused = true
-        throw new DOMException('The disk is busy.', 'UnknownError')
+        if (isRefusing) throw new DOMException('The disk is busy.', 'UnknownError')
+        return openDatabase(...names)
     }
 """
 
@@ -33,17 +34,37 @@ def expect_nuts(tab, names):
     tab.expect(f"{shaded} == '{names}'", f"the nuts to be '{names}'")
 
 
+def play_in_every_way(tab):
+    shade(tab, "C2")
+    for name, nuts in [("Start over", ""), ("Undo", "C2"), ("Redo", "")]:
+        tab.click(name)
+        expect_nuts(tab, nuts)
+    for name in ["Pastry", "B2", "Pencil", "E3", "7", "Erase", "Hint", "Show me", "Nut"]:
+        tab.click(name)
+    for name in ["D1", "C2", "D3"]:
+        shade(tab, name)
+    tab.expect(says("Soaked through!") + "&&" + says("1 finished in all"), "the puzzle to finish")
+
+
+def says(words):
+    return f"document.body.innerText.includes(`{words}`)"
+
+
 with open_tab() as tab:
     tab.visit(NIBBLE)
     shade(tab, "B1")
     shade(tab, "D1")
     wait_for_saves(tab)
 
-    tab.visit(NIBBLE, REFUSE)
-    tab.expect("window.hasRefused", "a read to be refused")
-    tab.run("isRefusing = false")
-    shade(tab, "C2")
-    wait_for_saves(tab)
+    for recovers in [True, False]:
+        tab.visit(NIBBLE, REFUSE)
+        tab.expect(says(WARNING), "a warning")
+        if recovers:
+            tab.run("isRefusing = false")
+        play_in_every_way(tab)
+        tab.expect(says(WARNING), "the warning to stay")
+        wait_for_saves(tab)
 
-    tab.visit(NIBBLE)
-    expect_nuts(tab, "B1 D1")
+        tab.visit(NIBBLE)
+        expect_nuts(tab, "B1 D1")
+        tab.expect("!" + says(WARNING), "no warning")
