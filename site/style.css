@@ -128,6 +128,7 @@ button { touch-action: manipulation }
 .slip h2 { margin: 0; font-family: var(--font-heading); font-size: 1.5rem }
 .slip p { margin: 0 }
 .slip .complaint { color: #a3231b; font-weight: 600 }
+.panel > .warning { margin: 0; color: #ffb9a3 }
 
 .setting { display: grid; gap: 0.375rem; padding-top: 0.75rem; border-top: 1px solid var(--border) }
 .setting p { display: flex; align-items: baseline; gap: 0.75rem; margin: 0 }

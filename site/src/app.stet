@@ -26,6 +26,11 @@ view Page() {
         <AnotherHelping/>
       }
       <Status/>
+      if not game.can_save {
+        <p class="warning" role="alert">
+          "Your saved games couldn't be read, so these marks won't be kept. Reload to try again."
+        </p>
+      }
       <HistoryButtons/>
       <SyrupSwitch/>
       <Menu/>

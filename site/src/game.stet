@@ -16,12 +16,17 @@ live habits = storage.slot("habits", Habits {})
 // Undo mustn't erase what was done in another tab.
 live games = storage.records<SavedGame>("games", on.outside_change: @history.clear())
 
+// Games that were played while the saved ones couldn't be read. Saving one of these might replace
+// marks that were never shown, so they only last until the page is closed.
+var unsaved = Map<Text, SavedGame>()
+
 pub var order = address.requested_order() else @habits.value.recent.last() else Order {}
 live puzzle = bake(@order)
 pub live clues = @puzzle.clues
 pub live hidden_nuts = @puzzle.slab.nut_cells().size
 
-live saved = @games.all.get(key_of(@order))
+live saved = @unsaved.get(key_of(@order)) else @games.all.get(key_of(@order))
+pub live can_save = not @games.is_unavailable and not @unsaved.has(key_of(@order))
 
 pub live sheet = if @saved is some(saved) and saved.suits(@clues) {
   saved.sheet
@@ -31,7 +36,10 @@ pub live sheet = if @saved is some(saved) and saved.suits(@clues) {
 
 pub live tracing = Tracing(@clues.spoonfuls, @sheet.nuts())
 pub live is_solved = is_answer(@clues, @sheet.nuts())
-pub live solved_count = @games.all.count((_, game) => game.was_solved)
+
+pub live solved_count = @unsaved.count((_, game) => game.was_solved)
+  + @games.all.count((name, game) => game.was_solved and not @unsaved.has(name))
+
 pub live shows_syrup = @habits.value.shows_syrup
 
 task note_first_order { note_order() }
@@ -77,5 +85,6 @@ pub fn step_forward() {
 
 fn save(take changed: Sheet) {
   was_solved = @saved?.was_solved == true or is_answer(@clues, changed.nuts())
-  @games.set(key_of(@order), SavedGame { sheet: changed, was_solved })
+  game = SavedGame { sheet: changed, was_solved }
+  if @can_save { @games.set(key_of(@order), game) } else { @unsaved[key_of(@order)] = game }
 }
