@@ -17,12 +17,6 @@ REFUSE = """
 """
 
 
-def shade(tab, name):
-    # A click does nothing until the page has heard about its saved games, so this tries again.
-    cell = f"document.getElementById('cell-{name}')"
-    tab.expect(f"{cell}.ariaLabel.endsWith('nut') || {cell}.click()", f"{name} to be shaded")
-
-
 def wait_for_saves(tab):
     is_free_to_leave = "dispatchEvent(new Event('beforeunload', { cancelable: true }))"
     tab.expect(is_free_to_leave, "every save to finish")
@@ -35,14 +29,14 @@ def expect_nuts(tab, names):
 
 
 def play_in_every_way(tab):
-    shade(tab, "C2")
+    tab.shade("C2")
     for name, nuts in [("Start over", ""), ("Undo", "C2"), ("Redo", "")]:
         tab.click(name)
         expect_nuts(tab, nuts)
     for name in ["Pastry", "B2", "Pencil", "E3", "7", "Erase", "Hint", "Show me", "Nut"]:
         tab.click(name)
     for name in ["D1", "C2", "D3"]:
-        shade(tab, name)
+        tab.shade(name)
     tab.expect(says("Soaked through!") + "&&" + says("1 finished in all"), "the puzzle to finish")
 
 
@@ -52,8 +46,8 @@ def says(words):
 
 with open_tab() as tab:
     tab.visit(NIBBLE)
-    shade(tab, "B1")
-    shade(tab, "D1")
+    tab.shade("B1")
+    tab.shade("D1")
     wait_for_saves(tab)
 
     for recovers in [True, False]:

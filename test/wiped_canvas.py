@@ -19,15 +19,18 @@ PRELUDE = """
         for (const pen of [...pens]) pen.canvas.dispatchEvent(new Event('contextrestored'))
     }
 
-    window.picture = selector => document.querySelector(selector).toDataURL()
-    window.nextFrame = () => new Promise(requestAnimationFrame)
+    window.settledPictures = async () => {
+        for (let frame = 0; frame < 5; frame++) await new Promise(requestAnimationFrame)
+        return [...document.querySelectorAll('canvas')].map(canvas => canvas.toDataURL())
+    }
 """
 
 
-def expect_to_survive_wipe(tab, selector):
-    tab.run(f"nextFrame().then(nextFrame).then(() => {{ window.before = picture('{selector}') }})")
-    tab.run("wipe(), nextFrame().then(nextFrame)")
-    tab.expect(f"picture('{selector}') == before", f"{selector} to be as it was")
+def spoiled_by_wipe(tab):
+    """How many of the canvases on the page don't get their picture back."""
+    before = tab.run("settledPictures()")
+    after = tab.run("wipe(), settledPictures()")
+    return sum(was != now for was, now in zip(before, after, strict=True))
 
 
 with open_tab() as tab:
@@ -35,4 +38,14 @@ with open_tab() as tab:
     still = {"name": "prefers-reduced-motion", "value": "reduce"}
     tab.call("Emulation.setEmulatedMedia", features=[still])
     tab.visit("/?portion=nibble&number=1", PRELUDE)
-    expect_to_survive_wipe(tab, ".board canvas")
+    spoiled = {"a dry slab": spoiled_by_wipe(tab)}
+
+    for name in ["D1", "C2", "D3"]:
+        tab.shade(name)
+    spoiled["a soaked slab"] = spoiled_by_wipe(tab)
+
+    tab.click("How to play")
+    tab.expect("document.querySelector('dialog canvas')", "the rules to open")
+    spoiled["the rules"] = spoiled_by_wipe(tab)
+
+    assert not any(spoiled.values()), spoiled

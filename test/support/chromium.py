@@ -69,6 +69,11 @@ class Tab:
             .find(button => (button.ariaLabel ?? button.innerText.trim()) == {json.dumps(name)})
             .click()""")
 
+    def shade(self, name):
+        # A click does nothing until the page has heard about its saved games, so this tries again.
+        cell = f"document.getElementById('cell-{name}')"
+        self.expect(f"{cell}.ariaLabel.endsWith('nut') || {cell}.click()", f"{name} to be shaded")
+
 
 @contextlib.contextmanager
 def open_tab():
