@@ -57,6 +57,7 @@ view CellButton(cell: Cell) {
 
 fn animate(canvas: HTMLCanvasElement) {
   easel = Easel(canvas)
+  easel.watch_for_wipes()
   var solved_at: F64? = none
   loop {
     now = (await Window.next_frame()) / 1000.0

@@ -67,10 +67,15 @@ view Example() {
       role="img"
       aria-label="A slab with one nut"
       style.aspect-ratio={layout.width(scene.clues.shape) / layout.height(scene.clues.shape)}
-      on.mount={ResizeObserver(_ => Easel(element).paint(example_scene())).observe(element)}
+      on.mount={keep_painted(element)}
     ></canvas>
     <figcaption>"The nut halves spoon B's 6 drops, so columns A and C gain 3 each."</figcaption>
   </figure>
+}
+
+fn keep_painted(canvas: HTMLCanvasElement) {
+  ResizeObserver(_ => Easel(canvas).paint(example_scene())).observe(canvas)
+  canvas.on_contextrestored(_ => Easel(canvas).paint(example_scene()))
 }
 
 fn example_scene() -> Scene {

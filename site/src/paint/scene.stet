@@ -33,6 +33,12 @@ pub fn Easel.new(canvas: HTMLCanvasElement) -> Easel {
   Easel { canvas, dry: Still(), soaked: Still() }
 }
 
+// An easel that's kept from one frame to the next needs this.
+pub fn Easel.watch_for_wipes(self) {
+  @dry.watch_for_wipes()
+  @soaked.watch_for_wipes()
+}
+
 pub fn Easel.paint(self, scene: Scene) {
   pen = fresh_pen(@canvas, scene) else return
   shape = scene.clues.shape

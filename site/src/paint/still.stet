@@ -10,6 +10,12 @@ pub fn Still.new() -> Still {
   Still { canvas }
 }
 
+// A browser may wipe a canvas, as when the graphics driver restarts. It's then painted again.
+pub fn Still.watch_for_wipes(self) {
+  canvas = @canvas
+  canvas.on_contextrestored(_ => canvas.width = 0)
+}
+
 pub fn Still.draw(self, pen: CanvasRenderingContext2D, paint: fn(CanvasRenderingContext2D)) {
   if @canvas.width != pen.canvas.width {
     @canvas.width = pen.canvas.width
