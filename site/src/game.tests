@@ -42,6 +42,16 @@ test "two tabs share a sheet, and neither undoes the other's marks" {
   expect headline(first) == "2 of 3 nuts shaded" and first.is_disabled("Undo")
 }
 
+test "starting over can still be undone after a mark on another tab's puzzle" {
+  (first, second) = (open_game(), open_game("/?portion=slice&number=1"))
+  click_cells(first, "D1 C2")
+  first.click("Start over")
+  click_cells(second, "B1")
+  expect first.is_enabled("Undo")
+  first.click("Undo")
+  expect headline(first) == "2 of 3 nuts shaded"
+}
+
 test "a saved sheet that doesn't suit its puzzle is set aside" {
   tab = open_game()
   too_small = SavedGame { sheet: Sheet(Shape { rows: 1, columns: 3 }), was_solved: false }
