@@ -11,10 +11,12 @@ import ./trial { is_answer }
 
 pub var history = undo.History<Sheet>.new()
 
+// The sheet as this tab last left it, which is where its history leads.
+var last_made: Sheet? = none
+
 live habits = storage.slot("habits", Habits {})
 
-// Undo mustn't erase what was done in another tab.
-live games = storage.records<SavedGame>("games", on.outside_change: @history.clear())
+live games = storage.records<SavedGame>("games", on.outside_change: drop_stale_history())
 
 // Games that were played while the saved ones couldn't be read. Saving one of these might replace
 // marks that were never shown, so they only last until the page is closed.
@@ -71,6 +73,11 @@ pub fn change_to(take changed: Sheet) {
   save(changed)
 }
 
+// Undo mustn't erase what another tab has done to this puzzle.
+fn drop_stale_history() {
+  if @last_made != @sheet { @history.clear() }
+}
+
 pub fn start_over() { change_to(Sheet(@clues.shape)) }
 
 pub fn step_back() {
@@ -85,6 +92,7 @@ pub fn step_forward() {
 
 fn save(take changed: Sheet) {
   was_solved = @saved?.was_solved == true or is_answer(@clues, changed.nuts())
+  @last_made = changed
   game = SavedGame { sheet: changed, was_solved }
   if @can_save { @games.set(key_of(@order), game) } else { @unsaved[key_of(@order)] = game }
 }
