@@ -39,3 +39,11 @@ test "hints alone finish the puzzle, and more presses do no harm" {
   for _ in 0..13 { tab.press("h") }
   expect headline(tab) == "Soaked through!"
 }
+
+test "starting over doesn't bring back the first hint" {
+  tab = open_game()
+  tab.click("Hint")
+  click_cells(tab, "D1 C2")
+  tab.click("Start over")
+  expect tab.is_visible("Hint") and message(tab).starts_with("Choose a cell")
+}
