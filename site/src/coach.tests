@@ -47,3 +47,30 @@ test "starting over doesn't bring back the first hint" {
   tab.click("Start over")
   expect tab.is_visible("Hint") and message(tab).starts_with("Choose a cell")
 }
+
+type Detour = take_back | erase | undo | other_tab
+
+// Makes a mark, and then leaves the sheet as it was.
+fn go_round(tab: BrowserTab, detour: Detour) {
+  marker = if detour == :other_tab { open_game() } else { tab }
+  click_cells(marker, "B1")
+  match detour {
+    :take_back | :other_tab => click_cells(marker, "B1")
+    :erase => tab.press("backspace")
+    :undo => tab.click("Undo")
+  }
+}
+
+test "a hint that has gone stays away, however the marks return to what they were" {
+  set_time_limit(120s)
+  tab = open_game()
+  for detour in Detour.all {
+    for presses in [1, 2] {
+      for _ in 0..presses { tab.press("h") }
+      expect tab.is_visible("Put it away")
+      go_round(tab, detour)
+      expect tab.is_visible("Hint") and not tab.is_visible("Put it away")
+      tab.click("Start over")
+    }
+  }
+}
