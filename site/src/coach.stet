@@ -12,6 +12,13 @@ var latest: Advice? = none
 // Advice only holds for the sheet that it was given on, so it goes as soon as that changes.
 live advice = if @latest?.sheet == game.sheet { @latest } else { none }
 
+// Otherwise it would come back unasked, if the marks returned to what they were.
+task forget_stale_advice {
+  restart on game.sheet
+
+  @latest = @advice
+}
+
 pub live is_asking = @advice is some(advice) and not advice.is_answered
 
 pub live words = @advice.map(advice => if advice.is_answered {
