@@ -74,3 +74,15 @@ test "a hint that has gone stays away, however the marks return to what they wer
     }
   }
 }
+
+fn hold(tab: BrowserTab, key: Str, repeats: Int) {
+  tab.key_down(key)
+  for _ in 0..repeats { tab.key_repeat(key) }
+  tab.key_up(key)
+}
+
+test "holding H down doesn't give the puzzle away" {
+  tab = open_game()
+  hold(tab, "h", 12)
+  expect headline(tab) == "0 of 3 nuts shaded" and tab.is_visible("Show me")
+}
