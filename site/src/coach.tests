@@ -86,3 +86,13 @@ test "holding H down doesn't give the puzzle away" {
   hold(tab, "h", 12)
   expect headline(tab) == "0 of 3 nuts shaded" and tab.is_visible("Show me")
 }
+
+test "any key that works the hint takes one step, however long it's held" {
+  key = each("h", "enter", "space")
+  tab = open_game()
+  tab.focus("Hint")
+  for (repeats, next) in [(1, "Show me"), (3, "Next hint"), (0, "Show me")] {
+    hold(tab, key, repeats)
+    expect tab.is_visible(next) and headline(tab) == "0 of 3 nuts shaded"
+  }
+}
