@@ -41,7 +41,12 @@ pub fn serve(order: Order) {
 }
 
 pub fn press(event: KeyEvent) {
-  if @listener.press(event, commands) is some(chosen) { return perform(chosen) }
+  if @listener.press(event, commands) is some(chosen) {
+    // A held key would run through every hint, and give the puzzle away.
+    if chosen != :hint or not event.repeat { perform(chosen) }
+    return
+  }
+
   if event.ctrl or event.meta or event.alt or event.in_text_field { return }
 
   match event.key {
