@@ -113,3 +113,11 @@ test "a penciled amount is drawn in its cell, and a nut hides it" {
   click_cells(tab, "B1")
   expect color_in(tab, "B1", across: 0.2).b > 225 and color_in(tab, "C1", across: 0.2).b < 225
 }
+
+test "Space uses the tool after an arrow that stops at the edge" {
+  tab = open_game()
+  click_cells(tab, "B1")
+  tab.click("Hint")
+  for key in ["up", "space"] { tab.press(key) }
+  expect message(tab).starts_with("Choose a cell") and tab.name_of(cell("B1")) == "B1"
+}
