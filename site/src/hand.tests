@@ -121,3 +121,14 @@ test "Space uses the tool after an arrow that stops at the edge" {
   for key in ["up", "space"] { tab.press(key) }
   expect message(tab).starts_with("Choose a cell") and tab.name_of(cell("B1")) == "B1"
 }
+
+test "every arrow brings the focus back to the slab, at the cursor" {
+  (start, ends) = each(("A1", "A1 A2 A1 B1"), ("F3", "F2 F3 E3 F3"), ("C2", "C1 C3 B2 D2"))
+  tab = open_game()
+  for i, arrow in ["up", "down", "left", "right"] {
+    tab.focus(cell(start))
+    tab.focus("Start over")
+    tab.press(arrow)
+    expect tab.is_focused(cell(ends.split(' ').list()[i]))
+  }
+}
