@@ -61,9 +61,9 @@ pub fn press(event: KeyEvent) {
   event.prevent_default()
 }
 
+// The focus goes to the cursor even if the edge stops it, so that Space uses the tool there.
 fn move_cursor(neighbor: fn(Cell) -> Cell) {
   next = hand.cursor.map(neighbor) else Cell { row: 0, column: 0 }
-  if not game.clues.shape.has(next) { return }
-  hand.move_to(next)
-  Window.focus("cell-{next.name()}")
+  if game.clues.shape.has(next) { hand.move_to(next) }
+  if hand.cursor is some(cell) { Window.focus("cell-{cell.name()}") }
 }
