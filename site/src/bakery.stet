@@ -1,4 +1,5 @@
-// Makes the puzzles. The same order always gets the same one.
+// Makes the puzzles. The same order always gets the same one, so use only the calls that
+// `stet doc random` says give the same results in every release.
 import json { Json }
 import random { Rng }
 import ./cell { Cell }
@@ -75,7 +76,7 @@ pub proof fn only_the_hidden_nuts_win(order: Order, sheet: Sheet) {
 fn random_slab(edit rng: Rng, portion: Portion) -> Slab {
   var slab = Slab(List.filled_by(portion.columns, _ => spoon_sizes[rng.below(spoon_sizes.size)]))
   for _ in 0..portion.rows {
-    slab.add_layer(List.filled_by(portion.columns, _ => rng.chance(0.6)))
+    slab.add_layer(List.filled_by(portion.columns, _ => rng.float() < 0.6))
   }
 
   slab
