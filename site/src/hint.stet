@@ -27,6 +27,15 @@ pub spec fn is_all_right(sheet: Sheet, slab: Slab) -> Bool {
   }
 }
 
+pub spec fn Mistake.is_made_by(self, mark: Mark, cell: Cell, slab: Slab) -> Bool {
+  (r, c) = (cell.row, cell.column)
+  match self {
+    :stray_nut => mark.shade == :nut and not slab.is_nut(r, c)
+    :crossed_nut => mark.shade == :pastry and slab.is_nut(r, c)
+    :wrong_amount => mark.shade != :nut and mark.drops is some(drops) and drops != slab.passes(r, c)
+  }
+}
+
 pub fn next_hint(puzzle: Puzzle, sheet: Sheet) -> Hint? {
   spec slab = puzzle.slab
   spec is_in_play = puzzle.clues.is_true_of(slab) and sheet.has_shape(puzzle.clues.shape)
@@ -40,7 +49,18 @@ pub fn next_hint(puzzle: Puzzle, sheet: Sheet) -> Hint? {
     not is_right(sheet.at(cell), cell.row, cell.column, slab)
   }
 
+  claim if is_in_play and result is some(:mend(cell, mistake)) {
+    mistake.is_made_by(sheet.at(cell), cell, slab)
+  }
+
   claim if is_in_play and result is some(:deduce(step)) { step.is_true_of(slab) }
+
+  // A deduction never peeks: it holds for any slab that fits the clues and the player's marks.
+  claim if result is some(:deduce(step)) {
+    every other: Slab {
+      if puzzle.clues.is_true_of(other) and is_all_right(sheet, other) { step.is_true_of(other) }
+    }
+  }
 
   for cell in puzzle.clues.shape.cells().reversed() {
     if mistake_at(puzzle.slab, sheet, cell) is some(mistake) { return Hint.mend(cell, mistake) }
@@ -51,6 +71,7 @@ pub fn next_hint(puzzle: Puzzle, sheet: Sheet) -> Hint? {
 
 fn mistake_at(slab: Slab, sheet: Sheet, cell: Cell) -> Mistake? {
   claim (result is none) == is_right(sheet.at(cell), cell.row, cell.column, slab)
+  claim if result is some(mistake) { mistake.is_made_by(sheet.at(cell), cell, slab) }
 
   mark = sheet.at(cell)
   if mark.shade == :nut and not slab.has_nut(cell) { return :stray_nut }
@@ -116,12 +137,36 @@ fn can_follow(take known: Knowledge, route: [Step]) -> Bool {
   true
 }
 
+// Whether a cell's mark went from `before` to `after` by nothing more than this hint says.
+spec fn Hint.allows(self, cell: Cell, before: Mark, after: Mark) -> Bool {
+  match self {
+    :mend(wrong, _) if wrong != cell => after == before
+    :mend(_, :wrong_amount) => after == Mark { ..before, drops: none }
+    :mend(_, _) => after == Mark { ..before, shade: :blank }
+    :deduce(step) => {
+      is_shade_allowed = after.shade == before.shade
+        or (after.shade == :nut and step.findings.has(Finding { cell, fact: :nut }))
+        or (after.shade == :pastry and step.findings.has(Finding { cell, fact: :pastry }))
+      is_amount_allowed = after.drops == before.drops
+        or (after.drops is some(drops) and step.findings.has(Finding { cell, fact: :holds(drops) }))
+      is_shade_allowed and is_amount_allowed
+    }
+  }
+}
+
 // Marks what the hint says, on the sheet that it was chosen for.
 pub fn Hint.apply(self, edit sheet: Sheet) {
   // Taking a true hint never puts a wrong mark on a sheet that had none.
   claim every slab: Slab {
     if self is :deduce(step) and step.is_true_of(slab) and is_all_right(old sheet, slab) {
       is_all_right(sheet, slab)
+    }
+  }
+
+  // It takes back the mark that it calls wrong, and leaves the rest of the player's work alone.
+  claim every row, marks in (old sheet).marks {
+    every column, mark in marks {
+      @allows(Cell { row, column }, mark, sheet.marks[row][column])
     }
   }
 
