@@ -36,6 +36,20 @@ test "the syrup parts round a shaded nut, and matching puddles are ticked" {
   expect is_red(color_in(tab, "C3", across: 0.29, down: 0.41))
 }
 
+// It looks all along the line, since there are gaps between the letters.
+fn has_figure_under(tab: BrowserTab, name: Str) -> Bool {
+  List
+    .filled_by(12, i => color_in(tab, name, across: 0.03 * F64(i - 6), down: 2.3))
+    .any(color => color.a > 200 and color.r > color.g + 50)
+}
+
+test "a red figure is written under each puddle that doesn't match, and no other" {
+  set_time_limit(120s)
+  tab = open_game()
+  click_cells(tab, "D1")
+  expect columns.filter(column => has_figure_under(tab, "{column}3")).join("") == "BCE"
+}
+
 test "a nut that can't halve its syrup is tagged" {
   tab = open_game()
   click_cells(tab, "B1 D1")

@@ -43,7 +43,22 @@ fn draw_glint(pen: CanvasRenderingContext2D, stream: Stream, seconds: F64) {
 }
 
 pub fn draw_comparison(pen: CanvasRenderingContext2D, clues: Clues, tracing: Tracing) {
-  for column, drops in tracing.puddles() {
+  compare_puddles(pen, clues, tracing.puddles())
+  compare_samples(pen, clues, tracing)
+  tag_snags(pen, clues, tracing)
+}
+
+fn compare_puddles(pen: CanvasRenderingContext2D, clues: Clues, guessed: [Int]) {
+  claim before write(_, text, at, _, _) {
+    any column_middle(column) returned x {
+      identical(at.x, x)
+        and guessed.get(column) is some(drops)
+        and text == "gets {drops}"
+        and clues.puddles.get(column) != drops
+    }
+  }
+
+  for column, drops in guessed {
     at = Point { x: column_middle(column), y: puddle_y(clues.shape) + 60.0 }
     if drops == clues.puddles[column] {
       draw_tick(pen, at)
@@ -51,12 +66,22 @@ pub fn draw_comparison(pen: CanvasRenderingContext2D, clues: Clues, tracing: Tra
       write(pen, "gets {drops}", at, labels(19), "#ffb9a3")
     }
   }
+}
+
+fn compare_samples(pen: CanvasRenderingContext2D, clues: Clues, tracing: Tracing) {
+  claim before draw_tag(_, text, _) {
+    any sample in clues.samples {
+      text == "{tracing.leaving(sample.cell)}" and tracing.leaving(sample.cell) != sample.drops
+    }
+  }
 
   for sample in clues.samples {
     (at, drops) = (center(sample.cell).plus(27.0, 22.0), tracing.leaving(sample.cell))
     if drops == sample.drops { draw_tick(pen, at) } else { draw_tag(pen, "{drops}", at) }
   }
+}
 
+fn tag_snags(pen: CanvasRenderingContext2D, clues: Clues, tracing: Tracing) {
   for cell in clues.shape.cells() {
     if not tracing.is_snagged(cell) { continue }
     draw_tag(
@@ -80,6 +105,9 @@ fn draw_tick(pen: CanvasRenderingContext2D, at: Point) {
 }
 
 fn draw_tag(pen: CanvasRenderingContext2D, text: Str, at: Point) {
+  claim before write(_, written, _, _, _) { written == text }
+  claim write.calls.size == 1
+
   width = 13.0 + 12.0 * F64(text.size)
   pen.fill_style = "#b33a26"
   pen.begin_path()
