@@ -92,7 +92,11 @@ pub fn step_forward() {
 
 fn save(take changed: Sheet) {
   was_solved = @saved?.was_solved == true or is_answer(@clues, changed.nuts())
-  @last_made = changed
   game = SavedGame { sheet: changed, was_solved }
+
+  // It would be read back as a blank sheet, and all the player's marks would be gone.
+  if not game.suits(@clues) { panic("no move marks a sample, or changes the sheet's size") }
+
+  @last_made = changed
   if @can_save { @games.set(key_of(@order), game) } else { @unsaved[key_of(@order)] = game }
 }
