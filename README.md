@@ -6,7 +6,16 @@ A logic puzzle, drawn on a canvas. Spoonfuls of syrup are poured over a slab of 
     stet release        # writes the site to site/dist
     stet prove --thorough && stet test --thorough --scripts
 
-It's written in Stet, whose pages are experimental, and has only been tried in Chromium. The tests need Chromium, and Node 22.15 or later.
+It's written in Stet, whose pages are experimental, and has only been tried in Chromium. The tests need Chromium, Node 22.15 or later, and Python 3.10 or later.
+
+## Questions for the owner
+
+1. **Does the rim include the top and bottom rows of cells?** It's taken not to: the rim is the crust, the base and the two darker columns, and every puzzle has a nut in its first and last rows. Ruling those out means new puzzles for every number, or drawing a plain row above and below.
+2. **Must a guess's puddles total what was poured?** An odd drop stays on a guessed nut, so B1 alone in Nibble no. 1 gives 30 of 31. The nut is tagged "odd", and such a guess never wins. The figures below it could be hidden instead.
+3. **Are Nibbles varied enough?** Their 9,999 puzzles have 26 layouts of nuts between them, and nine are exact repeats. More variety changes which puzzle a number gives.
+4. **Should "Start over" ask first?** Undo brings the marks back, but not after a reload or a change of puzzle.
+5. **Should a friend's link move your place?** It does now, and the only ways back are the arrows, one puzzle at a time, and the address. A box for the number would do.
+6. **Should a saved sheet that's damaged, or from another version, be kept?** It shows as blank with no warning, and the next mark replaces it.
 
 ## How to play
 
@@ -36,9 +45,10 @@ Proved about play:
 - A nut that you shade is refused exactly when it's in the first or last column or beside another, and your sheet then stays as it was. Refusing marks on a sample is only tested.
 - Shading, penciling and erasing change just the one cell. Shading keeps its penciled amount, and penciling keeps its shade.
 - A saved sheet is judged fit to load exactly when it's the puzzle's size and has no mark on a sample. Saving and loading it are only tested.
-- If any mark is wrong, the next hint points to a wrong one, and no hint calls a right one wrong. Naming the kind of mistake, and taking that mark back, are only tested.
-- Any other hint is true of the hidden slab, in what it finds and in the amounts that it reasons from, and "Show me" adds no wrong mark. Putting it into words is only tested, and so is that there's always another hint.
+- If any mark is wrong, the next hint points to a wrong one, and names its kind of mistake. No hint calls a right one wrong. "Show me" takes back just that shade or that amount.
+- Any other hint is true of every slab that fits the clues and your marks, in what it finds and in the amounts that it reasons from. "Show me" adds no wrong mark, and changes nothing but what the hint found. That it marks all of that is only tested, as are the hint's words, and that there's always another hint.
 - The numeral that's painted for a spoon, a puddle, a sample, a penciled cell or a soaked one is the amount that the painter was given for it. What it's given, and where the numeral lands, are only tested for a few.
+- A red figure under a puddle is the amount that the painter was given for the guess in that column, and one on a sample is the guess's amount at a sample. Neither is ever an amount that matches. That they appear, and at the right sample, is only tested.
 
 The proofs are about calls that return, and don't rule out a panic or an endless loop. They stop short of the page's handlers and views.
 
@@ -47,10 +57,11 @@ Only tested:
 - A number always gives the same puzzle, which addresses and saved marks rely on. The gate pins the first hundred and the last of each portion.
 - A puzzle has a nut in every layer, can be baked without a panic, and can be finished by hints alone. The gate tries 40 of each portion, where a separate search also counts the answers, and follows the hints from a scribbled sheet in eight.
 - The words of every kind of hint, with their figures.
-- The page passes your marks to those rules, and its controls, words, Undo and saving work.
-- The picture. Tests read back pixels of the nuts, samples, streams, ticks and gold in every portion, and of the puddles, hint trails and a few numerals in a Nibble. The red figures of a wrong guess have only been looked at.
+- The page passes your marks to those rules, and its controls, words, Undo and saving work, in one tab or several.
+- A game that the browser wouldn't read is never saved over, and the picture comes back if the browser wipes its canvases. The scripts in test/ cause both faults in Chromium.
+- The picture. Tests read back pixels of the nuts, samples, streams, ticks and gold in every portion, and of the puddles, hint trails, red figures and a few numerals in a Nibble.
 
-Checked at run time: a saved sheet is set aside as it's read if it has a nut on the rim or beside another.
+Checked at run time: a saved sheet is ignored as it's read if it has a nut on the rim or beside another, and no sheet is saved that's the wrong size or has a mark on a sample.
 
 **The run over every puzzle** makes the first two of those tests on all 39,996, from clean sheets, and checks that the solver finishes each. It takes about seven minutes on four cores, so the gate leaves it out. Run it after any change to the generator, the solver or the hints:
 
@@ -58,11 +69,12 @@ Checked at run time: a saved sheet is set aside as it's read if it has a nut on 
 
 ## Where the brief was silent
 
-- The rim goes all the way round. Its top and bottom are the crust and the base, which have no cells, and its sides are the two darker columns.
 - A nut spills into the cells beside it in its own layer. A cell's amount is what leaves it downward, so it counts those spills. A sample is always pastry.
-- A guess may put a nut where it's dry or gets an odd amount, since a nut above it may still be missing. It's tagged, and an odd drop stays on it, so a guess's figures can total less than was poured. Such a guess never wins.
+- A guess may put a nut where it's dry or gets an odd amount, since a nut above it may still be missing. It's tagged.
 - Crosses and penciled amounts are notes, and don't count toward finishing.
-- Undo's history ends when you change puzzles, reload, or make a mark in another tab.
+- Undo's history ends when you change puzzles, reload, or change the same puzzle in another tab.
+- A hint goes for good when the marks change. Holding its key down takes just one step.
+- If the browser won't read the saved games, the page says so. You can still play, but those marks last only until a reload.
 
 ## The code
 
