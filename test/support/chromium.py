@@ -78,7 +78,7 @@ class Tab:
 @contextlib.contextmanager
 def open_tab():
     handler = functools.partial(QuietHandler, directory=os.environ["SITE"])
-    server = http.server.ThreadingHTTPServer(("127.0.0.1", int(os.environ["PORT"])), handler)
+    server = http.server.ThreadingHTTPServer(("127.0.0.1", 0), handler)
     program = os.environ.get("CHROME_PATH") or os.environ.get("CHROME") or shutil.which("chromium")
     assert program, "put chromium on PATH, or set CHROME_PATH"
 
