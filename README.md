@@ -8,21 +8,12 @@ A logic puzzle, drawn on a canvas. Spoonfuls of syrup are poured over a slab of 
 
 It's written in Stet, whose pages are experimental, and has only been tried in Chromium. The tests need Chromium, Node 22.15 or later, and Python 3.10 or later.
 
-## Questions for the owner
-
-1. **Does the rim include the top and bottom rows of cells?** It's taken not to: the rim is the crust, the base and the two darker columns, and every puzzle has a nut in its first and last rows. Ruling those out means new puzzles for every number, or drawing a plain row above and below.
-2. **Must a guess's puddles total what was poured?** An odd drop stays on a guessed nut, so B1 alone in Nibble no. 1 gives 30 of 31. The nut is tagged "odd", and such a guess never wins. The figures below it could be hidden instead.
-3. **Are Nibbles varied enough?** Their 9,999 puzzles have 26 layouts of nuts between them, and nine are exact repeats. More variety changes which puzzle a number gives.
-4. **Should "Start over" ask first?** Undo brings the marks back, but not after a reload or a change of puzzle.
-5. **Should a friend's link move your place?** It does now, and the only ways back are the arrows, one puzzle at a time, and the address. A box for the number would do.
-6. **Should a saved sheet that's damaged, or from another version, be kept?** It shows as blank with no warning, and the next mark replaces it.
-
 ## How to play
 
 - **Click a cell** to shade a nut. The other tools cross off pastry and pencil in amounts. The keyboard works too, and "How to play" lists the keys.
-- **The syrup runs over your guess,** and each puddle and sample is ticked when it matches. Turn that off for a harder game.
-- **A hint** follows the syrup backward and asks a question. "Show me" gives the reason and marks the answer. If one of your marks is wrong, the hint is about that first.
-- **There are four portions,** from Nibble to Feast, with 9,999 numbered puzzles in each. The browser keeps your marks, and a puzzle's address opens the same puzzle for a friend.
+- **The syrup runs over your guess,** and each puddle and sample is ticked when it matches. The report under its switch counts any drops that are stuck on odd nuts. Turn it off for a harder game.
+- **A hint** follows the syrup backward and asks a question. "Show me" gives the reason below the question, and marks the answer. If one of your marks is wrong, the hint is about that first.
+- **There are four portions,** from Nibble to Feast, with 9,999 numbered puzzles in each. The arrows and the "Puzzle number" box go from one to another. The browser keeps your marks, and a puzzle's address opens the same puzzle for a friend.
 
 ## The rules that it keeps
 
@@ -68,6 +59,20 @@ Checked at run time: a saved sheet is ignored as it's read if it has a nut on th
     stet run slow/every_puzzle.stet
 
 ## Where the brief was silent
+
+The owner has settled these:
+
+- The rim is the crust, the base, and the first and last columns. So the top and bottom rows of cells can hold nuts.
+- Every number keeps its puzzle. So the Nibbles stay as they are, though they have only 26 layouts of nuts, and nine are exact repeats.
+- Each shaded nut that gets an odd amount holds back one drop. The report ends by counting those, so a guess's puddles and its stuck drops total exactly what was poured.
+- "Start over" asks before it clears any mark, and only "Clear" clears them. The focus begins on "Keep", Escape means "Keep", and no key marks the slab or takes a hint meanwhile. On a blank sheet it does nothing.
+- A friend's link moves your place. One that has a portion or a number, but names no puzzle, opens the puzzle that you were last on, or Nibble no. 1. It says so until the next mark or change of puzzle.
+- Enter in the "Puzzle number" box opens that number in the present portion. It takes digits alone, from 1 to 9999, ignoring leading zeros and spaces at either end. The present number changes nothing, and keys typed in the box never mark the slab or take a hint.
+- A damaged saved sheet shows blank, and the next mark replaces it.
+- A hint's question stays above its answer for as long as that shows, even if it finishes the puzzle.
+- In a window 390 pixels wide, every figure, letter and tag on the board is in a font of at least 10 CSS pixels. None covers another or is cut off, and the page doesn't scroll sideways. The word "gets" goes where it doesn't fit.
+
+These were chosen in building it:
 
 - A nut spills into the cells beside it in its own layer. A cell's amount is what leaves it downward, so it counts those spills. A sample is always pastry.
 - A guess may put a nut where it's dry or gets an odd amount, since a nut above it may still be missing. It's tagged.
