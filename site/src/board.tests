@@ -58,6 +58,18 @@ test "a nut that can't halve its syrup is tagged" {
   expect not is_red(color_in(tab, "D1", across: 0.2, down: 0.42))
 }
 
+test "the report under the switch counts the stuck drops, and the rules explain them" {
+  tab = open_game()
+  click_cells(tab, "B1")
+  expect tab.is_visible(
+    "1 of 6 puddles and 1 of 2 samples match. So far B1 gets 5, which won't halve. 1 drop is stuck on an odd nut."
+  )
+  click_cells(tab, "E1")
+  expect tab.has_text(css(".panel"), "which won't halve. 2 drops are stuck on odd nuts.")
+  tab.click("How to play")
+  expect tab.has_text(css(".help"), "gets an odd amount holds back one drop")
+}
+
 test "the running syrup can be turned off" {
   tab = open_game()
   tab.click("Run syrup over my guess")

@@ -56,6 +56,9 @@ view Rules() {
     <li>
       "The running syrup follows your guess. Red figures show what it gives wherever it doesn't match yet. A nut that's odd or dry may only be waiting for one above it."
     </li>
+    <li>
+      "Each shaded nut that gets an odd amount holds back one drop. Your guess's puddles and those stuck drops always total what was poured."
+    </li>
   </ul>
 }
 

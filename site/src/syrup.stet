@@ -29,6 +29,18 @@ pub fn is_lawful(arriving: [Int], nuts: [Bool]) -> Bool {
   true
 }
 
+// How many nuts of a layer get an amount that won't halve.
+pub fn odd_nuts(arriving: [Int], nuts: [Bool]) -> Int {
+  require arriving.size == nuts.size
+
+  var count = 0
+  for column, drops in arriving {
+    if nuts[column] and drops % 2 == 1 { count += 1 }
+  }
+
+  count
+}
+
 // What leaves the bottom of a layer, given what arrives at its top.
 pub fn sink(arriving: [Int], nuts: [Bool]) -> List<Int> {
   require arriving.size == nuts.size

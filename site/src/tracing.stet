@@ -1,7 +1,7 @@
 // Where the syrup would go if the player's nuts were the real ones, and how that misses the clues.
 import ./cell { Cell }
 import ./clues { Clues }
-import ./syrup { can_split }
+import ./syrup { can_split, odd_nuts }
 import ./trial { pour }
 
 pub data Tracing { nuts: List<List<Bool>>, levels: List<List<Int>> }
@@ -20,7 +20,24 @@ pub fn Tracing.is_snagged(self, cell: Cell) -> Bool {
   @has_nut(cell) and not can_split(@arriving(cell))
 }
 
+// Each nut that gets an odd amount holds back one drop.
+pub fn Tracing.stuck_drops(self) -> Int {
+  var stuck = 0
+  for row, layer in @nuts { stuck += odd_nuts(@levels[row], layer) }
+
+  stuck
+}
+
 pub fn Tracing.report(self, clues: Clues) -> Text {
+  comparison = @compare(clues)
+  match @stuck_drops() {
+    0 => comparison
+    1 => "{comparison} 1 drop is stuck on an odd nut."
+    stuck => "{comparison} {stuck} drops are stuck on odd nuts."
+  }
+}
+
+fn Tracing.compare(self, clues: Clues) -> Text {
   var puddles = 0
   for column, drops in @puddles() {
     if drops == clues.puddles[column] { puddles += 1 }
