@@ -30,7 +30,9 @@ def expect_nuts(tab, names):
 
 def play_in_every_way(tab):
     tab.shade("C2")
-    for name, nuts in [("Start over", ""), ("Undo", "C2"), ("Redo", "")]:
+    tab.click("Start over")
+    tab.expect(says("Clear all your marks?"), "a question")
+    for name, nuts in [("Clear", ""), ("Undo", "C2"), ("Redo", "")]:
         tab.click(name)
         expect_nuts(tab, nuts)
     for name in ["Pastry", "B2", "Pencil", "E3", "7", "Erase", "Hint", "Show me", "Nut"]:

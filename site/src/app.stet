@@ -1,4 +1,5 @@
 import icons { Icon }
+import widgets/dialog
 import ./board { Board }
 import ./coach
 import ./commands
@@ -7,6 +8,9 @@ import ./hand
 import ./help { HelpButton }
 import ./menu { AnotherHelping, Menu }
 import ./toolbox { HistoryButtons, Toolbox }
+
+// Nothing on the page can start over unless the player has just agreed to it.
+claim before game.start_over() { dialog.confirm(accept: "Clear") returned true }
 
 view Page() {
   <main class="dark" on.keydown={commands.press(event)}>
@@ -35,6 +39,7 @@ view Page() {
       <SyrupSwitch/>
       <Menu/>
     </div>
+    <dialog.ConfirmDialog/>
   </main>
 }
 

@@ -1,5 +1,7 @@
 import test_tabs { BrowserTab }
-import ./playing { cell, click_cells, color_in, headline, message, next_frame, open_game }
+import ./playing {
+  cell, click_cells, color_in, headline, message, next_frame, open_game, start_over,
+}
 
 with test_tabs
 
@@ -44,7 +46,7 @@ test "starting over doesn't bring back the first hint" {
   tab = open_game()
   tab.click("Hint")
   click_cells(tab, "D1 C2")
-  tab.click("Start over")
+  start_over(tab)
   expect tab.is_visible("Hint") and message(tab).starts_with("Choose a cell")
 }
 
@@ -70,7 +72,9 @@ test "a hint that has gone stays away, however the marks return to what they wer
       expect tab.is_visible("Put it away")
       go_round(tab, detour)
       expect tab.is_visible("Hint") and not tab.is_visible("Put it away")
-      tab.click("Start over")
+
+      // Only an answered hint has left marks to clear.
+      if presses == 2 { start_over(tab) }
     }
   }
 }

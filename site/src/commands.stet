@@ -1,4 +1,5 @@
 // What the buttons and the keys do.
+import widgets/dialog
 import widgets/shortcuts { Command }
 import ./bakery { Order }
 import ./cell { Cell }
@@ -6,7 +7,7 @@ import ./coach
 import ./game
 import ./hand
 
-pub type Action = nut | pastry | erase | hint | dismiss | undo | redo | start_over
+pub type Action = nut | pastry | erase | hint | dismiss | undo | redo
 
 pub const commands: List<Command<Action>> = [
   Command { id: :nut, label: "Shade a nut", keys: "n" },
@@ -30,7 +31,21 @@ pub fn perform(chosen: Action) {
     :dismiss => coach.dismiss()
     :undo => game.step_back()
     :redo => game.step_forward()
-    :start_over => game.start_over()
+  }
+}
+
+pub action ask_to_start_over() {
+  skip if running
+
+  if not game.has_marks { return }
+  if await dialog.confirm(
+    "Clear all your marks?",
+    accept: "Clear",
+    decline: "Keep",
+    is_destructive: true,
+  ) {
+    hand.lift()
+    game.start_over()
   }
 }
 

@@ -36,6 +36,7 @@ pub live sheet = if @saved is some(saved) and saved.suits(@clues) {
   Sheet(@clues.shape)
 }
 
+pub live has_marks = @sheet != Sheet(@clues.shape)
 pub live tracing = Tracing(@clues.spoonfuls, @sheet.nuts())
 pub live is_solved = is_answer(@clues, @sheet.nuts())
 

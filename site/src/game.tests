@@ -31,7 +31,7 @@ test "a puzzle that's finished twice counts once" {
   tab = open_game()
   for _ in 0..2 {
     click_cells(tab, "D1 C2 D3")
-    tab.click("Start over")
+    playing.start_over(tab)
     expect tab.is_visible("1 finished in all")
   }
 }
@@ -46,7 +46,7 @@ test "two tabs share a sheet, and neither undoes the other's marks" {
 test "starting over can still be undone after a mark on another tab's puzzle" {
   (first, second) = (open_game(), open_game("/?portion=slice&number=1"))
   click_cells(first, "D1 C2")
-  first.click("Start over")
+  playing.start_over(first)
   click_cells(second, "B1")
   expect first.is_enabled("Undo")
   first.click("Undo")

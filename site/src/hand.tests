@@ -89,7 +89,7 @@ test "starting over can be undone, and a refusal isn't a step" {
   click_cells(tab, "A1")
   expect tab.is_disabled("Undo")
   click_cells(tab, "D1 C2")
-  tab.click("Start over")
+  playing.start_over(tab)
   expect headline(tab) == "0 of 3 nuts shaded"
   tab.click("Undo")
   expect headline(tab) == "2 of 3 nuts shaded"

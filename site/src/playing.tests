@@ -23,6 +23,11 @@ pub fn click_cells(tab: BrowserTab, names: Str) {
   next_frame()
 }
 
+pub fn start_over(tab: BrowserTab) {
+  tab.click("Start over")
+  tab.click("Clear")
+}
+
 pub fn headline(tab: BrowserTab) -> Text { tab.texts(css(".slip h2")).join(" ") }
 pub fn message(tab: BrowserTab) -> Text { tab.texts(css(".slip p")).join(" ") }
 

@@ -36,7 +36,7 @@ pub view HistoryButtons() {
     <button class="ghost" disabled={not game.history.can_redo()} on.click={perform(:redo)}>
       <Icon name={icons.redo_2}/>"Redo"
     </button>
-    <button class="ghost" on.click={perform(:start_over)}>
+    <button class="ghost" on.click={commands.ask_to_start_over()}>
       <Icon name={icons.eraser}/>"Start over"
     </button>
   </div>
