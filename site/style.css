@@ -128,12 +128,16 @@ button { touch-action: manipulation }
 .slip h2 { margin: 0; font-family: var(--font-heading); font-size: 1.5rem }
 .slip p { margin: 0 }
 .slip .complaint { color: #a3231b; font-weight: 600 }
-.panel > .warning { margin: 0; color: #ffb9a3 }
+.panel .warning { margin: 0; color: #ffb9a3 }
 
 .setting { display: grid; gap: 0.375rem; padding-top: 0.75rem; border-top: 1px solid var(--border) }
 .setting p { display: flex; align-items: baseline; gap: 0.75rem; margin: 0 }
 .setting > small { min-height: 2lh }
 .setting small { color: var(--muted-foreground) }
+
+.number-box { display: grid; justify-items: center; gap: 0.375rem }
+.number-box label { display: flex; align-items: center; gap: 0.75rem }
+.number-box input { width: 5rem; text-align: center }
 
 dialog.help { width: min(48rem, 100vw - 1.5rem); max-width: none; text-align: start }
 .help h2 { margin: 0; color: var(--gold); font: italic 700 1.8rem var(--font-heading) }

@@ -1,7 +1,8 @@
 import icons { Icon }
-import ./bakery { Portion }
+import ./bakery { Order, Portion, last_number }
 import ./commands { serve }
 import ./game
+import ./numbering { read_number }
 
 pub view Menu() {
   <nav class="setting" aria-label="Puzzles">
@@ -29,7 +30,45 @@ pub view Menu() {
         <Icon name={icons.chevron_right}/>
       </button>
     </div>
+    <NumberBox/>
   </nav>
+}
+
+view NumberBox() {
+  var typed = ""
+  var is_refused = false
+
+  task empty_for_each_puzzle {
+    restart on game.order
+
+    empty()
+  }
+
+  fn empty() {
+    @typed = ""
+    @is_refused = false
+  }
+
+  fn open_typed() {
+    number = read_number(@typed) else {
+      @is_refused = true
+      return
+    }
+
+    empty()
+    if number != game.order.number { serve(Order { ..game.order, number }) }
+  }
+
+  <form class="number-box" on.submit={open_typed()}>
+    <label>
+      "Puzzle number"
+      // It doesn't ask for a keypad of digits, since an iPhone's has no Enter.
+      <input value={edit @typed} enterkeyhint="go" autocomplete="off" aria-invalid={@is_refused}/>
+    </label>
+    if @is_refused {
+      <p class="warning" role="alert">"Puzzles are numbered 1 to {last_number}."</p>
+    }
+  </form>
 }
 
 fn choose(portion: Portion) {

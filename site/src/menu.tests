@@ -1,4 +1,4 @@
-import test_tabs { css }
+import test_tabs { BrowserTab, css }
 import ./playing { click_cells, headline, message, open_game }
 
 with test_tabs
@@ -56,4 +56,79 @@ test "an address opens the same puzzle in the browser" {
   }
 
   expect tab.count(css(".cells [aria-label*=sample]")) == 4
+}
+
+const refusal = "Puzzles are numbered 1 to 9999."
+
+// Presses each key in turn, since those are what could reach the slab.
+fn enter_number(tab: BrowserTab, text: Str) {
+  tab.type("Puzzle number", "")
+  for key in text.chars {
+    tab.press_in("Puzzle number", if key == ' ' { "space" } else { "{key}" })
+  }
+
+  expect tab.value("Puzzle number") == text
+  tab.press_in("Puzzle number", "enter")
+}
+
+fn marked_cells(tab: BrowserTab) -> Int {
+  tab.count(css(".cells [aria-label*=',']:not([aria-label*=sample])"))
+}
+
+test "the box opens a puzzle by its number, and each keeps its own marks" {
+  tab = open_game()
+  click_cells(tab, "D1")
+  enter_number(tab, " 0012 ")
+  expect tab.is_visible("Nibble no. 12") and tab.address() == "/?portion=nibble&number=12"
+  expect marked_cells(tab) == 0 and tab.is_disabled("Undo") and tab.is_focused("Puzzle number")
+  enter_number(tab, "1")
+  expect tab.is_visible("Nibble no. 1") and tab.is_visible("D1, nut") and marked_cells(tab) == 1
+}
+
+test "the box stays in the portion, and leaves no hint or cursor behind" {
+  tab = open_game("/?portion=feast&number=4000")
+  tab.press("down")
+  tab.click("Hint")
+  enter_number(tab, "9999")
+  expect tab.is_visible("Feast no. 9999") and tab.is_visible("Hint")
+  tab.focus("Hint")
+  tab.press("n")
+  expect message(tab) == "Choose a cell first."
+}
+
+test "the box refuses anything else, and the present number changes nothing" {
+  set_time_limit(120s)
+  tab = open_game()
+  click_cells(tab, "D1")
+  for text in ["0", "10000", "-3", "2.5", "h", ""] {
+    enter_number(tab, text)
+    expect tab.is_visible(refusal) and tab.is_visible("Nibble no. 1") and tab.is_visible("Hint")
+    expect tab.is_visible("D1, nut") and marked_cells(tab) == 1
+    enter_number(tab, "1")
+    expect not tab.is_visible(refusal)
+  }
+
+  tab.click("Hint")
+  enter_number(tab, "01")
+  expect tab.is_visible("Show me")
+  tab.click("Undo")
+  expect marked_cells(tab) == 0
+}
+
+test "a refusal goes when the puzzle changes" {
+  tab = open_game()
+  enter_number(tab, "0")
+  tab.click("Next puzzle")
+  expect not tab.is_visible(refusal) and tab.value("Puzzle number") == ""
+}
+
+test "no key in the box marks the slab, undoes a mark or takes a hint" {
+  tab = open_game()
+  click_cells(tab, "B1 D1")
+  tab.click("Undo")
+  for key in "n x h 5 backspace delete left down space ctrl+z ctrl+shift+z".split(' ') {
+    tab.press_in("Puzzle number", key)
+    expect tab.is_visible("B1, nut") and marked_cells(tab) == 1 and tab.is_visible("Hint")
+    expect tab.is_focused("Puzzle number")
+  }
 }
