@@ -8,6 +8,11 @@ pub fn requested_order() -> Order? {
   Order { portion, number: try OrderNumber.of(number) }
 }
 
+// Whether the address sets out to name a puzzle, and doesn't.
+pub fn is_bad_link() -> Bool {
+  requested_order() is none and ["portion", "number"].any(name => router.query(name) is not none)
+}
+
 pub fn show(order: Order) {
   router.replace("?portion={order.portion.name}&number={order.number}")
 }

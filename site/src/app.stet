@@ -29,6 +29,9 @@ view Page() {
       } else {
         <AnotherHelping/>
       }
+      if game.is_stand_in {
+        <p class="warning" role="alert">"That link names no puzzle, so here is {game.order.name()}."</p>
+      }
       <Status/>
       if not game.can_save {
         <p class="warning" role="alert">

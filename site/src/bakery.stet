@@ -32,6 +32,9 @@ pub type OrderNumber = Int where 1 <= it <= last_number
 pub data Order { portion: Portion = :nibble, number: OrderNumber = 1 }
 Order is Json
 
+// What the player calls it, such as "Nibble no. 12".
+pub fn Order.name(self) -> Text { "{@portion.label} no. {@number}" }
+
 // After the last number comes the first again.
 pub fn Order.moved_by(self, count: Int) -> Order {
   Order { ..self, number: (@number - 1 + count).floor_mod(last_number) + 1 }

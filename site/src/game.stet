@@ -23,6 +23,10 @@ live games = storage.records<SavedGame>("games", on.outside_change: drop_stale_h
 var unsaved = Map<Text, SavedGame>()
 
 pub var order = address.requested_order() else @habits.value.recent.last() else Order {}
+
+// Whether this puzzle opened in place of a link's, until the next mark or change of puzzle.
+pub var is_stand_in = address.is_bad_link()
+
 live puzzle = bake(@order)
 pub live clues = @puzzle.clues
 pub live hidden_nuts = @puzzle.slab.nut_cells().size
@@ -49,6 +53,7 @@ task note_first_order { note_order() }
 
 pub fn open(chosen: Order) {
   @order = chosen
+  @is_stand_in = false
   @history.clear()
   note_order()
 }
@@ -99,5 +104,6 @@ fn save(take changed: Sheet) {
   if not game.suits(@clues) { panic("no move marks a sample, or changes the sheet's size") }
 
   @last_made = changed
+  @is_stand_in = false
   if @can_save { @games.set(key_of(@order), game) } else { @unsaved[key_of(@order)] = game }
 }

@@ -23,7 +23,7 @@ pub view Menu() {
         <Icon name={icons.chevron_left}/>
       </button>
       <p>
-        <b>"{game.order.portion.label} no. {game.order.number}"</b>
+        <b>{game.order.name()}</b>
         if game.solved_count > 0 { <small>"{game.solved_count} finished in all"</small> }
       </p>
       <button class="ghost icon" aria-label="Next puzzle" on.click={serve(game.order.moved_by(1))}>
