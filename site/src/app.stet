@@ -50,26 +50,35 @@ view Status() {
   <div class="slip" class.soaked={game.is_solved} role="status">
     if game.is_solved {
       <h2>"Soaked through!"</h2>
-      if coach.words is some(words) { <p>{words}</p> }
+      <HintWords/>
       <p>
         "You found all {game.sheet.nut_count()} nuts, and all {game.clues.puddles.sum()} drops are accounted for."
       </p>
     } else {
       <h2>"{game.sheet.nut_count()} of {game.hidden_nuts} nuts shaded"</h2>
-      <p class.complaint={hand.complaint is not none}>
-        {hand.complaint else coach.words else hand.tool.advice}
-      </p>
+      if hand.complaint is some(complaint) {
+        <p class="complaint">{complaint}</p>
+      } else if coach.question is not none {
+        <HintWords/>
+      } else {
+        <p>{hand.tool.advice}</p>
+      }
     }
   </div>
+}
+
+view HintWords() {
+  if coach.question is some(question) { <p>{question}</p> }
+  if coach.answer is some(answer) { <p>{answer}</p> }
 }
 
 view HintButtons() {
   <div class="choices">
     <button class="hint" on.click={commands.perform(:hint)}>
       <Icon name={icons.lightbulb}/>
-      if coach.is_asking { "Show me" } else if coach.words is none { "Hint" } else { "Next hint" }
+      if coach.is_asking { "Show me" } else if coach.question is none { "Hint" } else { "Next hint" }
     </button>
-    if coach.words is not none {
+    if coach.question is not none {
       <button on.click={commands.perform(:dismiss)}>"Put it away"</button>
     }
   </div>

@@ -81,7 +81,7 @@ fn scene_at(seconds: F64, soaked_for: F64) -> Scene {
 // A hint is about the real syrup, so the player's guess is hidden while one is showing.
 fn overlay(soaked_for: F64) -> Overlay {
   if game.is_solved { return :soaking(game.tracing, soaked_for) }
-  if coach.words is not none { return :hint(coach.trails, coach.targets) }
+  if coach.question is not none { return :hint(coach.trails, coach.targets) }
   if game.shows_syrup { :guess(game.tracing) } else { :nothing }
 }
 

@@ -21,11 +21,13 @@ task forget_stale_advice {
 
 pub live is_asking = @advice is some(advice) and not advice.is_answered
 
-pub live words = @advice.map(advice => if advice.is_answered {
+pub live question = @advice.map(advice => wording.question(advice.hint, game.clues.shape))
+
+pub live answer = if @advice is some(advice) and advice.is_answered {
   wording.answer(advice.hint)
 } else {
-  wording.question(advice.hint, game.clues.shape)
-})
+  none
+}
 
 pub live trails =
   @advice.map(advice => trail.trails(advice.hint, game.clues.shape, advice.is_answered)) else []

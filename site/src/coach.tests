@@ -1,9 +1,11 @@
-import test_tabs { BrowserTab }
+import test_tabs { BrowserTab, css }
 import ./playing {
   cell, click_cells, color_in, headline, message, next_frame, open_game, start_over,
 }
 
 with test_tabs
+
+fn paragraphs(tab: BrowserTab) -> List<Text> { tab.texts(css(".slip p")) }
 
 // It looks at the edge of the band, where no arrowhead passes.
 fn has_trail(tab: BrowserTab, name: Str) -> Bool {
@@ -29,9 +31,11 @@ test "a hint goes when the player makes a mark, and the next one sees that mark"
   tab.click("Hint")
   click_cells(tab, "C1")
   tab.click("Hint")
-  expect message(tab) == "Follow column C up from its puddle. One of your marks there is wrong."
+  asked = "Follow column C up from its puddle. One of your marks there is wrong."
+  expect message(tab) == asked
   tab.click("Show me")
-  expect message(tab) == "There's no nut at C1." and headline(tab) == "0 of 3 nuts shaded"
+  expect paragraphs(tab) == [asked, "There's no nut at C1."]
+    and headline(tab) == "0 of 3 nuts shaded"
   tab.click("Undo")
   expect tab.is_visible("Hint") and tab.is_visible("C1, nut")
 }
@@ -40,6 +44,37 @@ test "hints alone finish the puzzle, and more presses do no harm" {
   tab = open_game()
   for _ in 0..13 { tab.press("h") }
   expect headline(tab) == "Soaked through!"
+}
+
+test "a question stays above its answer, and they go together" {
+  tab = open_game()
+  for _ in 0..6 { tab.press("h") }
+  expect paragraphs(tab) == [
+    "Puddle E has 11 drops. Back up the column, spoon E has 7, and the spills known so far add 2. Where did the extra 2 come from?",
+    "Only a nut alongside could spill that 2 in, and D1 is the one place left for it. So D1 is a nut.",
+  ]
+  boxes = tab.bounding_boxes(css(".slip p"))
+  expect boxes[0].y + boxes[0].height <= boxes[1].y
+  tab.click("Put it away")
+  expect message(tab).starts_with("Choose a cell") and paragraphs(tab).size == 1
+}
+
+test "a question stays above an answer that finishes the puzzle" {
+  tab = open_game()
+  click_cells(tab, "D1 D3")
+  var asked = ""
+  for _ in 0..6 {
+    if headline(tab) == "Soaked through!" { break }
+    tab.press("h")
+    asked = message(tab)
+    tab.press("h")
+  }
+
+  shown = paragraphs(tab)
+  expect shown.size == 3
+    and shown[0] == asked
+    and shown[1].ends_with("So C2 is a nut and C1 passes down 8 drops.")
+  expect shown[2] == "You found all 3 nuts, and all 31 drops are accounted for."
 }
 
 test "starting over doesn't bring back the first hint" {
