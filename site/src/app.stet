@@ -30,7 +30,9 @@ view Page() {
         <AnotherHelping/>
       }
       if game.is_stand_in {
-        <p class="warning" role="alert">"That link names no puzzle, so here is {game.order.name()}."</p>
+        <p class="warning" role="alert">
+          "That link names no puzzle, so here is {game.order.name()}."
+        </p>
       }
       <Status/>
       if not game.can_save {
@@ -76,7 +78,13 @@ view HintButtons() {
   <div class="choices">
     <button class="hint" on.click={commands.perform(:hint)}>
       <Icon name={icons.lightbulb}/>
-      if coach.is_asking { "Show me" } else if coach.question is none { "Hint" } else { "Next hint" }
+      if coach.is_asking {
+        "Show me"
+      } else if coach.question is none {
+        "Hint"
+      } else {
+        "Next hint"
+      }
     </button>
     if coach.question is not none {
       <button on.click={commands.perform(:dismiss)}>"Put it away"</button>

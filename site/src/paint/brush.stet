@@ -9,11 +9,24 @@ pub const syrup_gold = "#f2a818"
 pub const syrup_light = "#ffdf80"
 pub const syrup_dark = "#c9760a"
 
+// The scale comes from a rounded width, so this is a little over the 10 pixels that are promised.
+const smallest_css_pixels = 10.02
+
+// A cell has no room for a larger font. It's enough for a Feast in a window 360 pixels wide.
+const largest_legible = 32
+
 pub fn figures(size: Int) -> Text {
   "700 {size}px 'Palatino Linotype', Palatino, 'Noto Serif', serif"
 }
 
 pub fn labels(size: Int) -> Text { "600 {size}px system-ui, sans-serif" }
+
+// The size of font to use in place of `size`, which is larger if the board is drawn so small that
+// it couldn't be read.
+pub fn legible(pen: CanvasRenderingContext2D, size: Int) -> Int {
+  scale = pen.get_transform().a / window.device_pixel_ratio
+  (smallest_css_pixels / scale).ceil().to_int_clamped(size, largest_legible)
+}
 
 pub fn write(pen: CanvasRenderingContext2D, text: Str, at: Point, font: Str, color: Str) {
   pen.font = font

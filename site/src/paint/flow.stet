@@ -1,13 +1,14 @@
 // Running syrup, and the tags that compare it with the clues.
 import browser
 import ../clues { Clues }
-import ../layout { Point, center, column_middle, puddle_y }
+import ../layout { Point, cell_width, center, column_middle, puddle_y }
 import ../streams { Stream }
 import ../tracing { Tracing }
-import ./brush { cream, labels, oval, syrup_dark, syrup_gold, write }
+import ./brush { cream, labels, legible, oval, syrup_dark, syrup_gold, write }
 
 const glint_spacing = 78.0
 const glint_speed = 34.0
+const gap_between_figures = 4.0
 
 pub fn add_to_path(pen: CanvasRenderingContext2D, stream: Stream) {
   (a, b) = (stream.first_bend, stream.second_bend)
@@ -53,17 +54,20 @@ fn compare_puddles(pen: CanvasRenderingContext2D, clues: Clues, guessed: [Int]) 
     any column_middle(column) returned x {
       identical(at.x, x)
         and guessed.get(column) is some(drops)
-        and text == "gets {drops}"
+        and (text == "gets {drops}" or text == "{drops}")
         and clues.puddles.get(column) != drops
     }
   }
 
+  font = labels(legible(pen, 19))
+  pen.font = font
+  has_room = pen.measure_text("gets 00").width <= cell_width - gap_between_figures
   for column, drops in guessed {
     at = Point { x: column_middle(column), y: puddle_y(clues.shape) + 60.0 }
     if drops == clues.puddles[column] {
       draw_tick(pen, at)
     } else {
-      write(pen, "gets {drops}", at, labels(19), "#ffb9a3")
+      write(pen, if has_room { "gets {drops}" } else { "{drops}" }, at, font, "#ffb9a3")
     }
   }
 }
@@ -76,8 +80,12 @@ fn compare_samples(pen: CanvasRenderingContext2D, clues: Clues, tracing: Tracing
   }
 
   for sample in clues.samples {
-    (at, drops) = (center(sample.cell).plus(27.0, 22.0), tracing.leaving(sample.cell))
-    if drops == sample.drops { draw_tick(pen, at) } else { draw_tag(pen, "{drops}", at) }
+    (at, drops) = (center(sample.cell), tracing.leaving(sample.cell))
+    if drops == sample.drops {
+      draw_tick(pen, at.plus(27.0, 22.0))
+    } else {
+      draw_tag(pen, "{drops}", at.plus(27.0, 12.0))
+    }
   }
 }
 
@@ -87,7 +95,7 @@ fn tag_snags(pen: CanvasRenderingContext2D, clues: Clues, tracing: Tracing) {
     draw_tag(
       pen,
       if tracing.arriving(cell) == 0 { "dry" } else { "odd" },
-      center(cell).plus(16.0, 22.0),
+      center(cell).plus(16.0, 9.5),
     )
   }
 }
@@ -104,14 +112,17 @@ fn draw_tick(pen: CanvasRenderingContext2D, at: Point) {
   pen.stroke()
 }
 
-fn draw_tag(pen: CanvasRenderingContext2D, text: Str, at: Point) {
+// A tag hangs from its top edge, so that a larger one stays clear of a sample's own figure.
+fn draw_tag(pen: CanvasRenderingContext2D, text: Str, top: Point) {
   claim before write(_, written, _, _, _) { written == text }
   claim write.calls.size == 1
 
-  width = 13.0 + 12.0 * F64(text.size)
+  size = legible(pen, 18)
+  height = F64(size) + 7.0
+  width = height + F64(size) * F64(text.size - 1) * 2.0 / 3.0
   pen.fill_style = "#b33a26"
   pen.begin_path()
-  pen.round_rect(at.x - width / 2.0, at.y - 12.5, width, 25, 12.5)
+  pen.round_rect(top.x - width / 2.0, top.y, width, height, height / 2.0)
   pen.fill()
-  write(pen, text, at, labels(18), cream)
+  write(pen, text, top.plus(0.0, height / 2.0), labels(size), cream)
 }

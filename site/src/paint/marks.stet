@@ -3,7 +3,7 @@ import browser
 import ../cell { Cell }
 import ../layout { Point, cell_height, cell_width, center, column_left, row_top }
 import ../sheet { Mark }
-import ./brush { fade, figures, grain, oval, write }
+import ./brush { fade, figures, grain, legible, oval, write }
 
 const graphite = "#3c4350"
 
@@ -19,7 +19,7 @@ pub fn draw_mark(pen: CanvasRenderingContext2D, cell: Cell, mark: Mark) {
   if mark.shown_drops() is some(drops) {
     pen.fill_style = "rgb(255 251 238 / 0.92)"
     oval(pen, center(cell), 23.0, 19.0)
-    write(pen, "{drops}", center(cell), "italic {figures(30)}", graphite)
+    write(pen, "{drops}", center(cell), "italic {figures(legible(pen, 30))}", graphite)
   }
 }
 

@@ -4,7 +4,7 @@ import ../cell { Shape }
 import ../clues { Sample }
 import ../layout { Point, center, column_middle, puddle_y, spoon_y }
 import ./brush {
-  cream, fade, figures, grain, ink, oval, syrup_dark, syrup_gold, syrup_light, write,
+  cream, fade, figures, grain, ink, legible, oval, syrup_dark, syrup_gold, syrup_light, write,
 }
 
 pub fn draw_spoon(pen: CanvasRenderingContext2D, column: Int, drops: Int) {
@@ -74,5 +74,5 @@ pub fn draw_sample(pen: CanvasRenderingContext2D, sample: Sample) {
   oval(pen, at, 27.0, 27.0)
   pen.fill_style = fade(pen, at.y - 24.0, at.y + 24.0, ["#1b7f86", "#0f525c"])
   oval(pen, at, 24.0, 24.0)
-  write(pen, "{sample.drops}", at, figures(31), cream)
+  write(pen, "{sample.drops}", at, figures(legible(pen, 31)), cream)
 }

@@ -5,7 +5,7 @@ import ../layout {
   Point, back_edge_y, cell_height, cell_width, column_left, column_middle, crust_y, filling_y,
   margin, row_top, slab_bottom, slab_width,
 }
-import ./brush { cream, fade, grain, labels, oval, write }
+import ./brush { cream, fade, grain, labels, legible, oval, write }
 
 const leaf_spacing = 7.8
 const ripple_length = cell_width / 2.0
@@ -24,16 +24,17 @@ pub fn draw_texture(pen: CanvasRenderingContext2D, shape: Shape) {
 }
 
 pub fn draw_names(pen: CanvasRenderingContext2D, shape: Shape) {
+  size = legible(pen, 20)
   for column in 0..shape.columns {
     at = Point { x: column_middle(column), y: (crust_y + filling_y) / 2.0 }
     pen.fill_style = "#7a3d0e"
-    oval(pen, at, 17.0, 13.0)
-    write(pen, column_name(column), at, labels(20), cream)
+    oval(pen, at, 0.85 * F64(size), 0.65 * F64(size))
+    write(pen, column_name(column), at, labels(size), cream)
   }
 
   for row in 0..shape.rows {
     at = Point { x: margin / 2.0, y: row_top(row) + cell_height / 2.0 }
-    write(pen, "{row + 1}", at, labels(22), "#b5d3cd")
+    write(pen, "{row + 1}", at, labels(legible(pen, 22)), "#b5d3cd")
   }
 }
 

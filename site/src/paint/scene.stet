@@ -1,7 +1,7 @@
 import browser
 import ../clues { Clues }
 import ../layout
-import ../cell { Cell, Shape }
+import ../cell { Cell }
 import ../sheet { Sheet }
 import ../streams
 import ../tracing { Tracing }
@@ -98,7 +98,7 @@ fn Easel.draw_overlay(self, pen: CanvasRenderingContext2D, scene: Scene) {
     :soaking(tracing, seconds) => {
       pen.save()
       soak.clip_to_soaked(pen, scene.clues.puddles, seconds)
-      @draw_soaked(pen, shape, tracing, scene.seconds)
+      @draw_soaked(pen, scene.clues, tracing, scene.seconds)
       pen.restore()
     }
   }
@@ -107,10 +107,11 @@ fn Easel.draw_overlay(self, pen: CanvasRenderingContext2D, scene: Scene) {
 fn Easel.draw_soaked(
   self,
   pen: CanvasRenderingContext2D,
-  shape: Shape,
+  clues: Clues,
   tracing: Tracing,
   seconds: F64,
 ) {
+  shape = clues.shape
   running = streams.through_slab(shape, tracing)
   @soaked.draw(pen, still_pen => {
     soak.draw_gold(still_pen, shape, running)
@@ -119,7 +120,7 @@ fn Easel.draw_soaked(
 
   flow.draw_streams(pen, running, seconds)
   soak.draw_sparkles(pen, shape, seconds)
-  soak.draw_amounts(pen, shape, tracing)
+  soak.draw_amounts(pen, clues, tracing)
 }
 
 // A finished slice shows only its nuts, without the player's working.

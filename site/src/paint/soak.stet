@@ -2,13 +2,14 @@
 import browser
 import math { pi }
 import ../cell { Shape }
+import ../clues { Clues }
 import ../layout {
   Point, cell_height, cell_width, center, column_left, column_middle, crust_y, filling_y, margin,
   row_top, slab_width,
 }
 import ../streams { Stream }
 import ../tracing { Tracing }
-import ./brush { fade, figures, grain, ink, oval, write }
+import ./brush { fade, figures, grain, ink, legible, oval, write }
 import ./flow
 
 const seconds_per_layer = 1.2
@@ -57,17 +58,19 @@ pub fn draw_gold(pen: CanvasRenderingContext2D, shape: Shape, streams: [Stream])
   pen.restore()
 }
 
-pub fn draw_amounts(pen: CanvasRenderingContext2D, shape: Shape, tracing: Tracing) {
+pub fn draw_amounts(pen: CanvasRenderingContext2D, clues: Clues, tracing: Tracing) {
   claim before write(_, text, at, _, _) {
     any center(cell) returned middle { identical(at, middle) and text == "{tracing.leaving(cell)}" }
   }
 
-  for cell in shape.cells() {
-    if tracing.leaving(cell) == 0 { continue }
+  size = legible(pen, 25)
+  for cell in clues.shape.cells() {
+    // A sample already shows its amount.
+    if tracing.leaving(cell) == 0 or clues.sample_at(cell) is not none { continue }
     at = center(cell)
     pen.fill_style = fade(pen, at.y - 18.0, at.y + 18.0, ["#fff3c4", "#ffcf57"])
-    oval(pen, at, 20.0, 18.0)
-    write(pen, "{tracing.leaving(cell)}", at, figures(25), ink)
+    oval(pen, at, 0.8 * F64(size), 0.72 * F64(size))
+    write(pen, "{tracing.leaving(cell)}", at, figures(size), ink)
   }
 }
 
