@@ -60,14 +60,15 @@ view NumberBox() {
   }
 
   <form class="number-box" on.submit={open_typed()}>
+    // The box ends the page, so anything below it might be off the screen.
+    if @is_refused {
+      <p class="warning" role="alert">"Puzzles are numbered 1 to {last_number}."</p>
+    }
     <label>
       "Puzzle number"
       // It doesn't ask for a keypad of digits, since an iPhone's has no Enter.
       <input value={edit @typed} enterkeyhint="go" autocomplete="off" aria-invalid={@is_refused}/>
     </label>
-    if @is_refused {
-      <p class="warning" role="alert">"Puzzles are numbered 1 to {last_number}."</p>
-    }
   </form>
 }
 

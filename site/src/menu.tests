@@ -132,3 +132,11 @@ test "no key in the box marks the slab, undoes a mark or takes a hint" {
     expect tab.is_focused("Puzzle number")
   }
 }
+
+test "a refusal shows on the screen when the box is at the foot of the window" {
+  tab = open_game()
+  tab.resize(390, 600)
+  enter_number(tab, "0")
+  shown = tab.bounding_box(css(".number-box .warning"))
+  expect 0.0 <= shown.y <= 600.0 - shown.height
+}
