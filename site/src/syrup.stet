@@ -29,16 +29,36 @@ pub fn is_lawful(arriving: [Int], nuts: [Bool]) -> Bool {
   true
 }
 
+// Whether a layer could be a player's guess: its nuts have room, but may be dry or odd.
+pub spec fn has_room(nuts: [Bool]) -> Bool {
+  every c in 0..nuts.size {
+    if nuts[c] { 0 < c < nuts.size - 1 and not nuts[c - 1] }
+  }
+}
+
+pub spec fn odd_nuts_before(arriving: [Int], nuts: [Bool], end: Int) -> Int {
+  range_list(0, end)
+    .count(c => nuts.get(c) == true and arriving.get(c) is some(drops) and drops % 2 == 1)
+}
+
 // How many nuts of a layer get an amount that won't halve.
 pub fn odd_nuts(arriving: [Int], nuts: [Bool]) -> Int {
   require arriving.size == nuts.size
+  claim result == odd_nuts_before(arriving, nuts, nuts.size)
 
   var count = 0
   for column, drops in arriving {
+    invariant count == odd_nuts_before(arriving, nuts, column)
+
     if nuts[column] and drops % 2 == 1 { count += 1 }
   }
 
   count
+}
+
+// Whether all that arrives at a layer leaves it, but for one drop on each odd nut.
+pub spec fn adds_up(arriving: [Int], nuts: [Bool], leaving: [Int]) -> Bool {
+  leaving.sum() + odd_nuts_before(arriving, nuts, nuts.size) == arriving.sum()
 }
 
 // What leaves the bottom of a layer, given what arrives at its top.
@@ -56,10 +76,21 @@ pub fn sink(arriving: [Int], nuts: [Bool]) -> List<Int> {
   // No drop is lost or made.
   claim if is_lawful(arriving, nuts) { result.sum() == arriving.sum() }
 
+  // Nor is one in a guess, counting those that are stuck.
+  spec is_guess = has_room(nuts) and arriving.all(drops => drops >= 0)
+  claim if is_guess { adds_up(arriving, nuts, result) }
+
   var leaving = List<Int>()
   for column, drops in arriving {
     invariant if is_lawful(arriving, nuts) {
       leaving.sum()
+        == arriving[..column].sum()
+          + spill(arriving, nuts, column)
+          - spill(arriving, nuts, column - 1)
+    }
+
+    invariant if is_guess {
+      leaving.sum() + odd_nuts_before(arriving, nuts, column)
         == arriving[..column].sum()
           + spill(arriving, nuts, column)
           - spill(arriving, nuts, column - 1)

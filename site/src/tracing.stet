@@ -1,7 +1,8 @@
 // Where the syrup would go if the player's nuts were the real ones, and how that misses the clues.
 import ./cell { Cell }
 import ./clues { Clues }
-import ./syrup { can_split, odd_nuts }
+import ./sheet { Sheet }
+import ./syrup { adds_up, can_split, odd_nuts, odd_nuts_before }
 import ./trial { pour }
 
 pub data Tracing { nuts: List<List<Bool>>, levels: List<List<Int>> }
@@ -20,12 +21,48 @@ pub fn Tracing.is_snagged(self, cell: Cell) -> Bool {
   @has_nut(cell) and not can_split(@arriving(cell))
 }
 
+spec fn Tracing.odd_nuts_above(self, depth: Int) -> Int {
+  range_list(0, depth).sum(r => odd_nuts_before(@levels[r], @nuts[r], @nuts[r].size))
+}
+
 // Each nut that gets an odd amount holds back one drop.
 pub fn Tracing.stuck_drops(self) -> Int {
+  claim result == @odd_nuts_above(@nuts.size)
+
   var stuck = 0
-  for row, layer in @nuts { stuck += odd_nuts(@levels[row], layer) }
+  for row, layer in @nuts {
+    invariant stuck == @odd_nuts_above(row)
+
+    stuck += odd_nuts(@levels[row], layer)
+  }
 
   stuck
+}
+
+// Whatever the player shades, the guess's puddles and its stuck drops total what was poured.
+pub proof fn no_drop_goes_missing(spoonfuls: [Int], sheet: Sheet) {
+  require spoonfuls.all(drops => drops >= 0)
+  require every row in sheet.marks { row.size == spoonfuls.size }
+  claim if sheet.nuts() returns nuts
+      and Tracing(spoonfuls, nuts) returns tracing
+      and tracing.stuck_drops() returns stuck {
+    tracing.puddles().sum() + stuck == spoonfuls.sum()
+  }
+
+  if sheet.nuts() returns nuts and Tracing(spoonfuls, nuts) returns tracing {
+    level_adds_up(tracing, nuts.size)
+  }
+}
+
+proof fn level_adds_up(tracing: Tracing, depth: Int) {
+  require tracing.levels.size == tracing.nuts.size + 1 and 0 <= depth <= tracing.nuts.size
+  require every r, layer in tracing.nuts {
+    adds_up(tracing.levels[r], layer, tracing.levels[r + 1])
+  }
+
+  claim tracing.levels[depth].sum() + tracing.odd_nuts_above(depth) == tracing.levels[0].sum()
+
+  if depth > 0 { level_adds_up(tracing, depth - 1) }
 }
 
 pub fn Tracing.report(self, clues: Clues) -> Text {

@@ -3,7 +3,7 @@
 import ./cell { Cell, Shape }
 import ./clues { Clues }
 import ./slab { Slab, lawful_nuts_make_a_slab }
-import ./syrup { is_lawful, sink }
+import ./syrup { adds_up, has_room, is_lawful, sink }
 
 // The syrup that arrives at each layer, and then the puddles. If an odd amount lands on a nut, the
 // spare drop stays there.
@@ -12,9 +12,17 @@ pub fn pour(spoonfuls: [Int], nuts: [List<Bool>]) -> List<List<Int>> {
   claim result.size == nuts.size + 1 and result[0] == spoonfuls
   claim every level in result { level.size == spoonfuls.size }
   claim every r in 0..nuts.size { result[r + 1] == sink(result[r], nuts[r]) }
+  spec is_guess = spoonfuls.all(drops => drops >= 0) and every layer in nuts { has_room(layer) }
+  claim if is_guess {
+    every r in 0..nuts.size { adds_up(result[r], nuts[r], result[r + 1]) }
+  }
 
   var levels: List<List<Int>> = [spoonfuls]
-  for row, layer in nuts { levels.push(sink(levels[row], layer)) }
+  for row, layer in nuts {
+    invariant if is_guess { levels[row].all(drops => drops >= 0) }
+
+    levels.push(sink(levels[row], layer))
+  }
 
   levels
 }
