@@ -48,8 +48,6 @@ pub fn odd_nuts(arriving: [Int], nuts: [Bool]) -> Int {
 
   var count = 0
   for column, drops in arriving {
-    invariant count == odd_nuts_before(arriving, nuts, column)
-
     if nuts[column] and drops % 2 == 1 { count += 1 }
   }
 

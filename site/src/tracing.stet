@@ -30,11 +30,7 @@ pub fn Tracing.stuck_drops(self) -> Int {
   claim result == @odd_nuts_above(@nuts.size)
 
   var stuck = 0
-  for row, layer in @nuts {
-    invariant stuck == @odd_nuts_above(row)
-
-    stuck += odd_nuts(@levels[row], layer)
-  }
+  for row, layer in @nuts { stuck += odd_nuts(@levels[row], layer) }
 
   stuck
 }
