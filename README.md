@@ -35,22 +35,26 @@ Proved about play:
 - An answer is accepted exactly when it keeps the rules above and gives every puddle and sample.
 - A nut that you shade is refused exactly when it's in the first or last column or beside another, and your sheet then stays as it was. Refusing marks on a sample is only tested.
 - Shading, penciling and erasing change just the one cell. Shading keeps its penciled amount, and penciling keeps its shade.
+- Whatever you shade, the guess's puddles and its stuck drops total exactly what was poured, and there's one stuck drop for each nut that gets an odd amount. That the report gives this count is only tested.
+- A typed number is accepted exactly when it's digits alone, with a value from 1 to 9999, once spaces are trimmed from its ends. It's read as that value. That the box then opens the puzzle is only tested.
+- The page never starts over unless you've just chosen "Clear". That it does so then, and what the keys do while it asks, are only tested.
 - A saved sheet is judged fit to load exactly when it's the puzzle's size and has no mark on a sample. Saving and loading it are only tested.
 - If any mark is wrong, the next hint points to a wrong one, and names its kind of mistake. No hint calls a right one wrong. "Show me" takes back just that shade or that amount.
 - Any other hint is true of every slab that fits the clues and your marks, in what it finds and in the amounts that it reasons from. "Show me" adds no wrong mark, and changes nothing but what the hint found. That it marks all of that is only tested, as are the hint's words, and that there's always another hint.
 - The numeral that's painted for a spoon, a puddle, a sample, a penciled cell or a soaked one is the amount that the painter was given for it. What it's given, and where the numeral lands, are only tested for a few.
 - A red figure under a puddle is the amount that the painter was given for the guess in that column, and one on a sample is the guess's amount at a sample. Neither is ever an amount that matches. That they appear, and at the right sample, is only tested.
 
-The proofs are about calls that return, and don't rule out a panic or an endless loop. They stop short of the page's handlers and views.
+The proofs are about calls that return, and don't rule out a panic or an endless loop. Apart from the one about "Clear", they stop short of the page's handlers and views.
 
 Only tested:
 
 - A number always gives the same puzzle, which addresses and saved marks rely on. The gate pins the first hundred and the last of each portion.
 - A puzzle has a nut in every layer, can be baked without a panic, and can be finished by hints alone. The gate tries 40 of each portion, where a separate search also counts the answers, and follows the hints from a scribbled sheet in eight.
 - The words of every kind of hint, with their figures.
-- The page passes your marks to those rules, and its controls, words, Undo and saving work, in one tab or several.
+- The page passes your marks to those rules, and its controls, words, notices, Undo and saving work, in one tab or several.
 - A game that the browser wouldn't read is never saved over, and the picture comes back if the browser wipes its canvases. The scripts in test/ cause both faults in Chromium.
 - The picture. Tests read back pixels of the nuts, samples, streams, ticks and gold in every portion, and of the puddles, hint trails, red figures and a few numerals in a Nibble.
+- The lettering at 390 pixels. A script in test/ measures every text that's painted, on a crowded sheet and a soaked one of each portion, in the fonts of the machine that runs it.
 
 Checked at run time: a saved sheet is ignored as it's read if it has a nut on the rim or beside another, and no sheet is saved that's the wrong size or has a mark on a sample.
 
@@ -79,6 +83,8 @@ These were chosen in building it:
 - Crosses and penciled amounts are notes, and don't count toward finishing.
 - Undo's history ends when you change puzzles, reload, or change the same puzzle in another tab.
 - A hint goes for good when the marks change. Holding its key down takes just one step.
+- The number box is emptied for each puzzle. Its refusal stays until a good number or a change of puzzle.
+- Lettering grows wherever the board is drawn small, until a cell has no more room. So a Feast's falls below 10 pixels in a window that's less than about 360 wide.
 - If the browser won't read the saved games, the page says so. You can still play, but those marks last only until a reload.
 
 ## The code
@@ -91,7 +97,7 @@ The page is all in site/src, with tests beside the files that they check.
 | Making puzzles | cell, clues, sampling, bakery |
 | Checking puzzles, for tests and the slow run | audit |
 | Deduction and hints | knowledge, stretch, deduce, hint, wording, trail |
-| The page's state | game, hand, coach, commands, pantry, address |
+| The page's state | game, hand, coach, commands, pantry, address, numbering |
 | The picture | layout, tracing, streams, paint/ |
 | The views | app, board, toolbox, menu, help |
 
