@@ -14,6 +14,9 @@ It's written in Stet, whose pages are experimental, and has only been tried in C
 - **The syrup runs over your guess,** and each puddle and sample is ticked when it matches. The report under its switch counts any drops that are stuck on odd nuts. Turn it off for a harder game.
 - **A hint** follows the syrup backward and asks a question. "Show me" gives the reason below the question, and marks the answer. If one of your marks is wrong, the hint is about that first.
 - **There are four portions,** from Nibble to Feast, with 9,999 numbered puzzles in each. The arrows and the "Puzzle number" box go from one to another. The browser keeps your marks, and a puzzle's address opens the same puzzle for a friend.
+- **Each puzzle counts your hints,** up to its first finish. A hint counts when its question appears. "Show me" and the running syrup are free, and so is asking again with just the marks that you had at the last counted hint. Nothing lowers the count. The finished slip gives it, unless it's unknown, as it is for good if the game was damaged or saved before hints were counted.
+- **The order book** lists each portion's begun puzzles and then its finished ones, and a row opens its puzzle. A puzzle is finished once it has ever soaked, and until then it's begun if it has a mark or a counted hint. "Another helping" opens the next number that isn't finished.
+- **"Save a copy"** in the book downloads all your games, and **"Load a copy"** merges them into another browser's. A sheet with any mark stays as it is, and a blank one gets the copy's marks. A puzzle is finished if it's finished in either. Its count is the larger of the two, or unknown if either is.
 
 ## The rules that it keeps
 
@@ -75,6 +78,11 @@ The owner has settled these:
 - A damaged saved sheet shows blank, and the next mark replaces it.
 - A hint's question stays above its answer for as long as that shows, even if it finishes the puzzle.
 - In a window 390 pixels wide, every figure, letter and tag on the board is in a font of at least 10 CSS pixels. None covers another or is cut off, and the page doesn't scroll sideways. The word "gets" goes where it doesn't fit.
+- A finish is never called unaided if a hint came first, whatever you undo, clear, reload or load. Hints in every tab add to one count.
+- Loading a copy never takes away or changes a mark, loses a finish or lowers a count, and loading it twice is the same as once. You stay on your puzzle, whose Undo ends only if its marks change.
+- A file that's cut short or isn't a copy changes nothing. A sheet in a copy that doesn't fit its puzzle is treated as a damaged saved one.
+- No key marks the slab or takes a hint while the book is open. It fits a window 390 pixels wide, and opens within a second with 2,000 games. While the browser won't read the saved games, it says so, and won't save or load a copy.
+- "Another helping" goes on from 9999 to 1, and opens the next number if all are finished.
 
 These were chosen in building it:
 
