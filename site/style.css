@@ -127,6 +127,7 @@ button { touch-action: manipulation }
 .slip.soaked { background: var(--gold); transition: background 4s }
 .slip h2 { margin: 0; font-family: var(--font-heading); font-size: 1.5rem }
 .slip p { margin: 0 }
+.slip .verdict { font-weight: 700 }
 .slip .complaint { color: #a3231b; font-weight: 600 }
 .panel .warning { margin: 0; color: #ffb9a3 }
 

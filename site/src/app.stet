@@ -1,6 +1,7 @@
 import icons { Icon }
 import widgets/dialog
 import ./board { Board }
+import ./book
 import ./coach
 import ./commands
 import ./game
@@ -56,6 +57,7 @@ view Status() {
       <p>
         "You found all {game.sheet.nut_count()} nuts, and all {game.clues.puddles.sum()} drops are accounted for."
       </p>
+      <p class="verdict">"Finished{book.help_taken(game.current.hints)}."</p>
     } else {
       <h2>"{game.sheet.nut_count()} of {game.hidden_nuts} nuts shaded"</h2>
       if hand.complaint is some(complaint) {

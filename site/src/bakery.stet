@@ -2,7 +2,7 @@
 // `stet doc random` says give the same results in every release.
 import json { Json }
 import random { Rng }
-import ./cell { Cell }
+import ./cell { Cell, Shape }
 import ./clues { Clues }
 import ./deduce { solve }
 import ./sampling { all_pastry_pins_down, pins_down }
@@ -27,6 +27,8 @@ pub table Portion | label: Str | columns: Size | rows: Size | nuts: Int {
   platter         | "Platter"  | 9             | 5          | 10
   feast           | "Feast"    | 11            | 6          | 14
 }
+
+pub fn Portion.shape(self) -> Shape { Shape { rows: @rows, columns: @columns } }
 
 pub type OrderNumber = Int where 1 <= it <= last_number
 pub data Order { portion: Portion = :nibble, number: OrderNumber = 1 }

@@ -47,7 +47,7 @@ pub fn go_on() {
     game.change_to(sheet)
   } else {
     @latest =
-      game.next_hint().map(next => Advice { hint: next, sheet: game.sheet, is_answered: false })
+      game.take_hint().map(next => Advice { hint: next, sheet: game.sheet, is_answered: false })
   }
 }
 

@@ -62,19 +62,21 @@ test "a question stays above its answer, and they go together" {
 test "a question stays above an answer that finishes the puzzle" {
   tab = open_game()
   click_cells(tab, "D1 D3")
-  var asked = ""
+  var asked = "", questions = 0
   for _ in 0..6 {
     if headline(tab) == "Soaked through!" { break }
     tab.press("h")
     asked = message(tab)
+    questions += 1
     tab.press("h")
   }
 
   shown = paragraphs(tab)
-  expect shown.size == 3
+  expect shown.size == 4
     and shown[0] == asked
     and shown[1].ends_with("So C2 is a nut and C1 passes down 8 drops.")
   expect shown[2] == "You found all 3 nuts, and all 31 drops are accounted for."
+  expect shown[3] == "Finished with {questions} hints."
 }
 
 test "starting over doesn't bring back the first hint" {

@@ -1,4 +1,4 @@
-import ./cell { Cell }
+import ./cell { Cell, Shape }
 import ./slab { Slab }
 
 // The cell with a name such as "C2".
@@ -16,4 +16,13 @@ pub fn bake(spoonfuls: List<Int>, sketch: Str) -> Slab {
   for layer in layers(sketch) { slab.add_layer(layer) }
 
   slab
+}
+
+// A nibble as a browser held it before hints were counted, with the same mark in each of these
+// cells.
+pub fn saved_text(names: Str, mark: Str = `{"shade":"nut"}`, was_solved: Bool = false) -> Text {
+  cells = Shape { rows: 3, columns: 6 }.cells()
+  marks = cells.map(cell => if names.contains(cell.name()) { mark } else { `{"shade":"blank"}` })
+  rows = List.filled_by(3, row => "[{marks[6 * row..6 * row + 6].join(",")}]")
+  `{"was_solved":` + "{was_solved}" + `,"sheet":{"marks":[` + rows.join(",") + "]}}"
 }

@@ -31,15 +31,10 @@ live puzzle = bake(@order)
 pub live clues = @puzzle.clues
 pub live hidden_nuts = @puzzle.slab.nut_cells().size
 
-live saved = @unsaved.get(key_of(@order)) else @games.all.get(key_of(@order))
+pub live current = game_of(@order).checked(@clues)
 pub live can_save = not @games.is_unavailable and not @unsaved.has(key_of(@order))
 
-pub live sheet = if @saved is some(saved) and saved.suits(@clues) {
-  saved.sheet
-} else {
-  Sheet(@clues.shape)
-}
-
+pub live sheet = @current.sheet
 pub live has_marks = @sheet != Sheet(@clues.shape)
 pub live tracing = Tracing(@clues.spoonfuls, @sheet.nuts())
 pub live is_solved = is_answer(@clues, @sheet.nuts())
@@ -67,8 +62,14 @@ fn note_order() {
 pub fn last_order_of(portion: Portion) -> Order { @habits.value.last_of(portion) }
 pub fn show_syrup(is_shown: Bool) { @habits.change(it => it.shows_syrup = is_shown) }
 
-pub fn next_hint() -> Hint? {
-  if @is_solved { none } else { hint.next_hint(@puzzle, @sheet) }
+// Gives the next hint, and counts it.
+pub fn take_hint() -> Hint? {
+  // Until the saved games have loaded, there's no count to add it to.
+  if @is_solved or @games.is_loading { return none }
+  next = try hint.next_hint(@puzzle, @sheet)
+  var game = @current
+  if game.count_hint() { keep(game) }
+  next
 }
 
 // Replaces the sheet, as one step that can be undone.
@@ -97,13 +98,33 @@ pub fn step_forward() {
 }
 
 fn save(take changed: Sheet) {
-  was_solved = @saved?.was_solved == true or is_answer(@clues, changed.nuts())
-  game = SavedGame { sheet: changed, was_solved }
+  was_solved = @current.was_solved or is_answer(@clues, changed.nuts())
+  @last_made = changed
+  @is_stand_in = false
+  keep(SavedGame { ..@current, sheet: changed, was_solved })
+}
 
+fn keep(take game: SavedGame) {
   // It would be read back as a blank sheet, and all the player's marks would be gone.
   if not game.suits(@clues) { panic("no move marks a sample, or changes the sheet's size") }
 
-  @last_made = changed
-  @is_stand_in = false
-  if @can_save { @games.set(key_of(@order), game) } else { @unsaved[key_of(@order)] = game }
+  if @can_save {
+    @games.set(key_of(@order), game)
+  } else {
+    // The game that couldn't be read may have had any number of hints.
+    @unsaved[key_of(@order)] = SavedGame { ..game, hints: none }
+  }
+}
+
+// These two haven't been checked against their puzzles.
+fn game_of(order: Order) -> SavedGame { @unsaved.get(key_of(order)) else stored_game(order) }
+
+fn stored_game(order: Order) -> SavedGame {
+  (key, shape) = (key_of(order), order.portion.shape())
+  if @games.all.get(key) is some(game) { return game }
+  if @games.unreadable.has(key) {
+    SavedGame.damaged(shape, false)
+  } else {
+    SavedGame.unplayed(shape)
+  }
 }

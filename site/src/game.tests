@@ -2,6 +2,7 @@ import json
 import random
 import test_tabs
 import ./cell { Shape }
+import ./fixtures { saved_text }
 import ./playing { click_cells, headline, open_game }
 
 with test_tabs
@@ -112,17 +113,9 @@ test "a saved sheet that doesn't suit its puzzle is set aside" {
   expect headline(tab) == "1 of 3 nuts shaded"
 }
 
-// A game of the first nibble as a browser holds it, with the same mark in each of these cells.
-fn saved_text(names: Str, mark: Str) -> Text {
-  cells = Shape { rows: 3, columns: 6 }.cells()
-  marks = cells.map(cell => if names.contains(cell.name()) { mark } else { `{"shade":"blank"}` })
-  rows = List.filled_by(3, row => "[{marks[6 * row..6 * row + 6].join(",")}]")
-  `{"was_solved":false,"sheet":{"marks":[` + rows.join(",") + "]}}"
-}
-
 test "marks that an earlier version saved are read back" {
   tab = open_game()
-  tab.store_file("games/nibble-1", saved_text("B1 E3", `{"shade":"pastry","drops":12}`).bytes)
+  tab.store_file("games/nibble-1", saved_text("B1 E3", mark: `{"shade":"pastry","drops":12}`).bytes)
   tab.reload()
   expect tab.is_visible("B1, pastry, penciled 12") and tab.is_visible("E3, pastry, penciled 12")
 }
@@ -130,7 +123,7 @@ test "marks that an earlier version saved are read back" {
 test "saved nuts are set aside if one is on a sample, on the rim or beside another" {
   (names, kept) = each(("B1 E3", 2), ("B1 D2", 0), ("B1 F3", 0), ("B1 C1", 0))
   tab = open_game()
-  tab.store_file("games/nibble-1", saved_text(names, `{"shade":"nut"}`).bytes)
+  tab.store_file("games/nibble-1", saved_text(names).bytes)
   tab.reload()
   expect headline(tab) == "{kept} of 3 nuts shaded"
 }

@@ -1,11 +1,44 @@
 // What the browser keeps between visits.
 import json { Json }
 import ./bakery { Order, Portion }
+import ./cell { Shape }
 import ./clues { Clues }
 import ./sheet { Mark, Sheet }
 
-pub data SavedGame { sheet: Sheet, was_solved: Bool }
+pub data SavedGame {
+  sheet: Sheet,
+  was_solved: Bool,
+
+  // How many hints came before the first finish. It's none if that's unknown, as it is in a game
+  // that was saved before hints were counted.
+  hints: Size? = none,
+
+  // The marks that the last counted hint was asked with.
+  hinted_on: Sheet? = none,
+}
+
 SavedGame is Json
+
+pub fn SavedGame.unplayed(shape: Shape) -> SavedGame {
+  SavedGame { sheet: Sheet(shape), was_solved: false, hints: 0 }
+}
+
+// What's left of a game whose sheet can't be used.
+pub fn SavedGame.damaged(shape: Shape, was_solved: Bool) -> SavedGame {
+  SavedGame { sheet: Sheet(shape), was_solved, hints: none }
+}
+
+pub fn SavedGame.is_unaided(self) -> Bool { @was_solved and @hints == 0 }
+
+// Returns false if a hint that's asked for now is free.
+pub fn SavedGame.count_hint(edit self) -> Bool {
+  // A copy that was edited by hand might name a last hint and yet count none.
+  is_asked_again = @hinted_on == @sheet and @hints != 0
+  if @was_solved or is_asked_again { return false }
+  if @hints is some(count) { @hints = Size.of(count + 1) }
+  @hinted_on = @sheet
+  true
+}
 
 pub fn key_of(order: Order) -> Text { "{order.portion.name}-{order.number}" }
 
@@ -22,6 +55,11 @@ pub fn SavedGame.suits(self, clues: Clues) -> Bool {
   @sheet.marks.size == clues.shape.rows
     and @sheet.marks.all(row => row.size == clues.shape.columns)
     and clues.samples.all(sample => @sheet.at(sample.cell) == Mark {})
+}
+
+// The game as it may be shown.
+pub fn SavedGame.checked(self, clues: Clues) -> SavedGame {
+  if @suits(clues) { self } else { SavedGame.damaged(clues.shape, @was_solved) }
 }
 
 pub data Habits {

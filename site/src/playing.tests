@@ -30,6 +30,11 @@ pub fn start_over(tab: BrowserTab) {
 
 pub fn headline(tab: BrowserTab) -> Text { tab.texts(css(".slip h2")).join(" ") }
 pub fn message(tab: BrowserTab) -> Text { tab.texts(css(".slip p")).join(" ") }
+pub fn verdict(tab: BrowserTab) -> Text { tab.texts(css(".slip .verdict")).join(" ") }
+
+pub fn press_h(tab: BrowserTab, times: Int) {
+  for _ in 0..times { tab.press("h") }
+}
 
 // The canvas's color near the middle of a cell. The offsets are in cells.
 pub fn color_in(tab: BrowserTab, name: Str, across: F64 = 0.0, down: F64 = 0.0) -> TestColor {

@@ -1,0 +1,78 @@
+// Which hints count, as the finished slip tells it.
+import test_tabs { BrowserTab }
+import ./fixtures { saved_text }
+import ./playing { click_cells, headline, open_game, press_h, start_over, verdict }
+
+with test_tabs
+
+fn finish(tab: BrowserTab) -> Text {
+  click_cells(tab, "D1 C2 D3")
+  verdict(tab)
+}
+
+test "hints after the first finish don't count" {
+  tab = open_game()
+  expect finish(tab) == "Finished unaided."
+  start_over(tab)
+  press_h(tab, 10)
+  expect headline(tab) == "Soaked through!" and verdict(tab) == "Finished unaided."
+}
+
+test "each question counts, and its answer is free" {
+  tab = open_game()
+  press_h(tab, 10)
+  expect verdict(tab) == "Finished with 5 hints."
+  expect tab.count(test_tabs.css(".slip p")) == 4
+}
+
+test "asking again with the same marks is free, even after a reload or Undo" {
+  tab = open_game()
+  for key in ["h", "escape"] { tab.press(key) }
+  tab.reload()
+  press_h(tab, 2)
+  tab.click("Undo")
+  press_h(tab, 1)
+  expect finish(tab) == "Finished with 1 hint."
+}
+
+test "only the last counted hint is free again, and one about a wrong mark counts" {
+  tab = open_game()
+  press_h(tab, 1)
+  click_cells(tab, "B1")
+  press_h(tab, 1)
+  start_over(tab)
+  press_h(tab, 1)
+  tab.reload()
+  expect finish(tab) == "Finished with 3 hints."
+}
+
+test "each puzzle has its own count" {
+  tab = open_game("/?portion=nibble&number=2")
+  press_h(tab, 1)
+  tab.click("Previous puzzle")
+  expect finish(tab) == "Finished unaided."
+}
+
+test "hints in two tabs add up, and don't end each other's Undo" {
+  (first, second) = (open_game(), open_game())
+  for tab in [first, second] { press_h(tab, 1) }
+  click_cells(first, "D1")
+  press_h(second, 1)
+  first.click("Undo")
+  expect finish(first) == "Finished with 2 hints." and verdict(second) == verdict(first)
+}
+
+test "a game that's old or damaged has an unknown count for good" {
+  set_time_limit(120s)
+  stored = each(
+    saved_text(""),
+    "crumbs",
+    saved_text("D2").replace(`{"was`, `{"hints":0,"was`),
+    saved_text("A1").replace(`{"was`, `{"hints":0,"was`),
+  )
+  tab = open_game()
+  tab.store_file("games/nibble-1", stored.bytes)
+  press_h(tab, 1)
+  tab.reload()
+  expect finish(tab) == "Finished."
+}
