@@ -1,6 +1,6 @@
 #!/usr/bin/env python3
 """If the browser won't read the saved games, the player is told and can play on, and nothing that
-they do replaces one."""
+they do replaces one. Their hints still count."""
 from support.chromium import open_tab
 
 NIBBLE = "/?portion=nibble&number=1"
@@ -40,6 +40,7 @@ def play_in_every_way(tab):
     for name in ["D1", "C2", "D3"]:
         tab.shade(name)
     tab.expect(says("Soaked through!") + "&&" + says("1 finished in all"), "the puzzle to finish")
+    tab.expect(says("Finished."), "an unknown count")
 
 
 def says(words):
@@ -64,3 +65,7 @@ with open_tab() as tab:
         tab.visit(NIBBLE)
         expect_nuts(tab, "B1 D1")
         tab.expect("!" + says(WARNING), "no warning")
+
+    for name in ["B1, nut", "C2", "D3"]:
+        tab.click(name)
+    tab.expect(says("Finished with 2 hints."), "the hint of each refused visit to count")

@@ -76,3 +76,20 @@ test "a game that's old or damaged has an unknown count for good" {
   tab.reload()
   expect finish(tab) == "Finished."
 }
+
+test "a hint still counts if another tab's save overwrites its game" {
+  tab = open_game()
+  click_cells(tab, "B1 B1")
+  before = tab.stored_file("games/nibble-1") else panic("a mark is saved")
+  press_h(tab, 3)
+  tab.store_file("games/nibble-1", before.body)
+  tab.reload()
+  expect finish(tab) == "Finished with 2 hints."
+}
+
+test "hints count while nothing can be saved" {
+  tab = open_game()
+  tab.set_storage_full(true)
+  press_h(tab, 10)
+  expect verdict(tab) == "Finished with 5 hints."
+}

@@ -4,7 +4,7 @@ import extra/undo
 import ./address
 import ./bakery { Order, Portion, bake }
 import ./hint { Hint }
-import ./pantry { Habits, SavedGame, key_of }
+import ./pantry { Habits, SavedGame, Tally, key_of }
 import ./sheet { Sheet }
 import ./tracing { Tracing }
 import ./trial { is_answer }
@@ -17,6 +17,10 @@ var last_made: Sheet? = none
 live habits = storage.slot("habits", Habits {})
 
 live games = storage.records<SavedGame>("games", on.outside_change: drop_stale_history())
+
+// A game's save takes a moment, and may be refused or overwritten by another tab's. So each hint is
+// also tallied here, at once, or a reload could forget it and call the finish unaided.
+live tally = storage.slot("tally", Tally {}, shows_notice: false)
 
 // Games that were played while the saved ones couldn't be read. Saving one of these might replace
 // marks that were never shown, so they only last until the page is closed.
@@ -68,7 +72,12 @@ pub fn take_hint() -> Hint? {
   if @is_solved or @games.is_loading { return none }
   next = try hint.next_hint(@puzzle, @sheet)
   var game = @current
-  if game.count_hint() { keep(game) }
+  if game.count_hint() {
+    (asked, count) = (@order, game.hints)
+    @tally.change(it => it.add_hint(asked, count))
+    keep(game)
+  }
+
   next
 }
 
@@ -121,10 +130,12 @@ fn game_of(order: Order) -> SavedGame { @unsaved.get(key_of(order)) else stored_
 
 fn stored_game(order: Order) -> SavedGame {
   (key, shape) = (key_of(order), order.portion.shape())
-  if @games.all.get(key) is some(game) { return game }
-  if @games.unreadable.has(key) {
+  var game = @games.all.get(key) else if @games.unreadable.has(key) {
     SavedGame.damaged(shape, false)
   } else {
     SavedGame.unplayed(shape)
   }
+
+  game.catch_up(@tally.value.of(order))
+  game
 }

@@ -42,6 +42,11 @@ pub fn SavedGame.count_hint(edit self) -> Bool {
 
 pub fn key_of(order: Order) -> Text { "{order.portion.name}-{order.number}" }
 
+// Makes up for hints that were counted, but never saved with the game.
+pub fn SavedGame.catch_up(edit self, tallied: Size) {
+  if not @was_solved and @hints is some(count) { @hints = max(count, tallied) }
+}
+
 // What's saved may come from another version of the page, whose puzzles were different.
 pub fn SavedGame.suits(self, clues: Clues) -> Bool {
   require clues.samples.all(sample => clues.shape.has(sample.cell))
@@ -60,6 +65,17 @@ pub fn SavedGame.suits(self, clues: Clues) -> Bool {
 // The game as it may be shown.
 pub fn SavedGame.checked(self, clues: Clues) -> SavedGame {
   if @suits(clues) { self } else { SavedGame.damaged(clues.shape, @was_solved) }
+}
+
+// How many hints each puzzle has had, at least, by its key.
+pub data Tally { hints: Map<Text, Size> = Map() }
+Tally is Json
+
+pub fn Tally.of(self, order: Order) -> Size { @hints.get(key_of(order)) else 0 }
+
+// `count` is the game's own, with the new hint.
+pub fn Tally.add_hint(edit self, order: Order, count: Size?) {
+  @hints[key_of(order)] = max(@of(order) + 1, count else 0)
 }
 
 pub data Habits {
