@@ -4,7 +4,7 @@ import extra/undo
 import ./address
 import ./bakery { Order, Portion, bake }
 import ./hint { Hint }
-import ./pantry { Habits, SavedGame, Tally, key_of }
+import ./pantry { Habits, SavedGame, Tally, key_of, order_of }
 import ./sheet { Sheet }
 import ./tracing { Tracing }
 import ./trial { is_answer }
@@ -44,7 +44,7 @@ pub live tracing = Tracing(@clues.spoonfuls, @sheet.nuts())
 pub live is_solved = is_answer(@clues, @sheet.nuts())
 
 pub live solved_count = @unsaved.count((_, game) => game.was_solved)
-  + @games.all.count((name, game) => game.was_solved and not @unsaved.has(name))
+  + @games.all.count((name, game) => game.was_solved and @unsaved.get(name)?.was_solved != true)
 
 pub live shows_syrup = @habits.value.shows_syrup
 
@@ -125,16 +125,30 @@ fn keep(take game: SavedGame) {
   }
 }
 
+pub fn played_orders() -> List<Order> {
+  keys = @games.all.keys() + @games.unreadable + @unsaved.keys() + @tally.value.hints.keys()
+  Set.of(keys).keys().filter_map(key => order_of(key))
+}
+
+pub fn finished_orders() -> Set<Order> {
+  Set.of(played_orders().filter(order => game_of(order).was_solved))
+}
+
 // These two haven't been checked against their puzzles.
-fn game_of(order: Order) -> SavedGame { @unsaved.get(key_of(order)) else stored_game(order) }
+pub fn game_of(order: Order) -> SavedGame {
+  stored = stored_game(order)
+  played = @unsaved.get(key_of(order)) else return stored
+  SavedGame { ..played, was_solved: played.was_solved or stored.was_solved }
+}
 
 fn stored_game(order: Order) -> SavedGame {
   (key, shape) = (key_of(order), order.portion.shape())
-  var game = @games.all.get(key) else if @games.unreadable.has(key) {
-    SavedGame.damaged(shape, false)
-  } else {
-    SavedGame.unplayed(shape)
-  }
+  var game = @games.all.get(key)
+    else if @games.unreadable.has(key) {
+      SavedGame.damaged(shape, false)
+    } else {
+      SavedGame.unplayed(shape)
+    }
 
   game.catch_up(@tally.value.of(order))
   game

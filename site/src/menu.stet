@@ -1,5 +1,6 @@
 import icons { Icon }
 import ./bakery { Order, Portion, last_number }
+import ./book { next_helping }
 import ./commands { serve }
 import ./game
 import ./numbering { read_number }
@@ -78,7 +79,7 @@ fn choose(portion: Portion) {
 
 pub view AnotherHelping() {
   <div class="choices">
-    <button class="primary" on.click={serve(game.order.moved_by(1))}>
+    <button class="primary" on.click={serve(next_helping(game.order, game.finished_orders()))}>
       "Another helping"<Icon name={icons.arrow_right}/>
     </button>
   </div>

@@ -1,5 +1,5 @@
 import test_tabs { BrowserTab, css }
-import ./playing { click_cells, headline, message, open_game }
+import ./playing { click_cells, headline, message, open_game, press_h, start_over }
 
 with test_tabs
 
@@ -31,6 +31,36 @@ test "a finished puzzle offers the next, whose address a friend can open" {
   expect tab.is_visible("Nibble no. 2") and tab.address() == "/?portion=nibble&number=2"
   friend = test_tabs.open_tab(tab.address(), browser: "friend")
   expect friend.name_of(css("canvas")) == tab.name_of(css("canvas"))
+}
+
+test "another helping passes over finished puzzles, and the arrows don't" {
+  set_time_limit(120s)
+  tab = open_game("/?portion=nibble&number=2")
+  click_cells(tab, "B1 C2 E3")
+  tab.click("Previous puzzle")
+  click_cells(tab, "D1 C2 D3")
+  tab.click("Another helping")
+  expect tab.is_visible("Nibble no. 3")
+  enter_number(tab, "1")
+  tab.click("Next puzzle")
+  expect tab.is_visible("Nibble no. 2")
+  enter_number(tab, "9999")
+  click_cells(tab, "B1 D2 C3")
+  tab.click("Another helping")
+  expect tab.is_visible("Nibble no. 3")
+}
+
+test "another helping serves a begun puzzle, but not one that was finished and cleared" {
+  set_time_limit(120s)
+  tab = open_game("/?portion=nibble&number=3")
+  press_h(tab, 1)
+  tab.click("Previous puzzle")
+  click_cells(tab, "B1 C2 E3")
+  start_over(tab)
+  tab.click("Previous puzzle")
+  click_cells(tab, "D1 C2 D3")
+  tab.click("Another helping")
+  expect tab.is_visible("Nibble no. 3")
 }
 
 test "the first puzzle follows the last" {

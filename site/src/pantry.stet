@@ -1,6 +1,6 @@
 // What the browser keeps between visits.
 import json { Json }
-import ./bakery { Order, Portion }
+import ./bakery { Order, OrderNumber, Portion }
 import ./cell { Shape }
 import ./clues { Clues }
 import ./sheet { Mark, Sheet }
@@ -41,6 +41,13 @@ pub fn SavedGame.count_hint(edit self) -> Bool {
 }
 
 pub fn key_of(order: Order) -> Text { "{order.portion.name}-{order.number}" }
+
+pub fn order_of(key: Str) -> Order? {
+  (name, some(digits)) = key.cut('-') else return none
+  number = try OrderNumber.of(try digits.to_int())
+  order = Order { portion: try Portion.from_name(name), number }
+  if key_of(order) == key { order } else { none }
+}
 
 // Makes up for hints that were counted, but never saved with the game.
 pub fn SavedGame.catch_up(edit self, tallied: Size) {
