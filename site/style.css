@@ -44,6 +44,7 @@ main {
 
 main > header { grid-area: header; margin-top: max(0rem, 50dvh - 24rem) }
 main > header p { margin: 0.5rem 0 0; color: var(--muted-foreground) }
+.links { display: inline-flex; gap: 1.25rem }
 h1 { margin: 0; color: var(--gold); font-size: 2.6rem; font-style: italic; line-height: 1.05 }
 
 /* The slab stays put under the pointer, however the panel beside it grows. */
@@ -129,7 +130,7 @@ button { touch-action: manipulation }
 .slip p { margin: 0 }
 .slip .verdict { font-weight: 700 }
 .slip .complaint { color: #a3231b; font-weight: 600 }
-.panel .warning { margin: 0; color: #ffb9a3 }
+.panel .warning, .book .warning { margin: 0; color: #ffb9a3 }
 
 .setting { display: grid; gap: 0.375rem; padding-top: 0.75rem; border-top: 1px solid var(--border) }
 .setting p { display: flex; align-items: baseline; gap: 0.75rem; margin: 0 }
@@ -141,10 +142,57 @@ button { touch-action: manipulation }
 .number-box input { width: 5rem; text-align: center }
 
 dialog.help { width: min(48rem, 100vw - 1.5rem); max-width: none; text-align: start }
-.help h2 { margin: 0; color: var(--gold); font: italic 700 1.8rem var(--font-heading) }
+.help h2, .book h2 { margin: 0; color: var(--gold); font: italic 700 1.8rem var(--font-heading) }
 .help canvas { display: block; width: 100% }
 .help figure { display: grid; gap: 0.5rem; align-content: start; margin: 0 }
 .help li + li { margin-top: 0.5rem }
+
+/* The book's title and buttons stay put, and its chapters scroll. */
+dialog.book {
+  display: flex;
+  flex-direction: column;
+  gap: 0.75rem;
+  width: min(32rem, 100% - 1.5rem);
+  max-width: none;
+  text-align: start;
+}
+
+.chapters { min-height: 6rem; overflow-y: auto; scroll-padding-block: 3.5rem 0.5rem }
+.chapters section { margin: 0; padding: 0; border-top: 1px solid var(--border) }
+
+.chapters h3 {
+  position: sticky;
+  top: 0;
+  z-index: 1;
+  margin: 0;
+  padding-block: 0.6rem;
+  background: var(--popover);
+  color: var(--muted-foreground);
+  font: 400 1rem var(--font-sans);
+}
+
+.chapters h3 b { color: var(--foreground); font: 700 1.25rem var(--font-heading) }
+
+.chapters ul { margin: 0; padding: 0.25rem 0.25rem 0.5rem; list-style: none }
+.chapters li { margin: 0 0 0.375rem }
+
+/* A begun puzzle is a slip of baking paper, and a finished one has soaked gold. */
+.chapters button {
+  display: block;
+  width: 100%;
+  min-height: 2.6rem;
+  padding: 0.5rem 0.75rem;
+  border-radius: var(--radius);
+  background: #fbeecb;
+  color: #3d1f08;
+  text-align: start;
+}
+
+.chapters .finished { background: var(--gold) }
+.chapters .unaided::after { content: "★" / ""; float: inline-end }
+.chapters button[aria-current="true"] { font-weight: 700 }
+.chapters button:hover { filter: brightness(1.08) }
+.chapters button:focus-visible { outline: 2px solid var(--foreground); outline-offset: 2px }
 
 @media (max-width: 56rem) {
   main {

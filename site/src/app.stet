@@ -8,19 +8,23 @@ import ./game
 import ./hand
 import ./help { HelpButton }
 import ./menu { AnotherHelping, Menu }
+import ./order_book { OrderBookButton }
 import ./toolbox { HistoryButtons, Toolbox }
 
 // Nothing on the page can start over unless the player has just agreed to it.
 claim before game.start_over() { dialog.confirm(accept: "Clear") returned true }
 
 view Page() {
-  <main class="dark" on.keydown={commands.press(event)}>
+  <main class="dark" on.keydown={if not order_book.is_open { commands.press(event) }}>
     <header>
       <h1>"Syrup Through the Layers"</h1>
       <p>
         "Syrup sinks straight through pastry, but a nut sends half to each side. Find the nuts."
       </p>
-      <HelpButton/>
+      <div class="links">
+        <HelpButton/>
+        <OrderBookButton/>
+      </div>
     </header>
     <div class="stage"><Board key={game.order}/></div>
     <div class="panel">

@@ -1,5 +1,36 @@
 // What the page says about the player's games.
-import ./bakery { Order, last_number }
+import ./bakery { Order, Portion, last_number }
+import ./pantry { SavedGame }
+
+pub data Entry { key order: Order, is_finished: Bool, nuts: Int, hints: Size? }
+
+// A puzzle that's neither begun nor finished has none.
+pub fn entry_for(order: Order, game: SavedGame) -> Entry? {
+  if not game.was_solved and not game.is_begun() { return none }
+  Entry { order, is_finished: game.was_solved, nuts: game.sheet.nut_count(), hints: game.hints }
+}
+
+// A portion's entries, in the order that the book lists them.
+pub fn chapter(entries: [Entry], portion: Portion) -> List<Entry> {
+  var listed = entries.filter(entry => entry.order.portion == portion)
+  listed.sort_by(entry => (entry.is_finished, entry.order.number))
+  listed
+}
+
+pub fn totals(listed: [Entry]) -> Text {
+  finished = listed.count(entry => entry.is_finished)
+  unaided = listed.count(entry => entry.is_finished and entry.hints == 0)
+  "{finished} finished ({unaided} unaided), {listed.size - finished} begun"
+}
+
+pub fn Entry.words(self) -> Text {
+  if @is_finished { return "finished{help_taken(@hints)}" }
+  shaded = "{@nuts.with_noun("nut", "nuts")} shaded"
+  match @hints {
+    none | some(0) => shaded
+    some(count) => "{shaded}, {count.with_noun("hint", "hints")}"
+  }
+}
 
 // The words that follow "finished".
 pub table help_taken(hints: Size?) -> Text {

@@ -36,10 +36,11 @@ pub live clues = @puzzle.clues
 pub live hidden_nuts = @puzzle.slab.nut_cells().size
 
 pub live current = game_of(@order).checked(@clues)
-pub live can_save = not @games.is_unavailable and not @unsaved.has(key_of(@order))
+pub live is_unreadable = @games.is_unavailable
+pub live can_save = not @is_unreadable and not @unsaved.has(key_of(@order))
 
 pub live sheet = @current.sheet
-pub live has_marks = @sheet != Sheet(@clues.shape)
+pub live has_marks = @sheet.has_marks()
 pub live tracing = Tracing(@clues.spoonfuls, @sheet.nuts())
 pub live is_solved = is_answer(@clues, @sheet.nuts())
 

@@ -28,7 +28,11 @@ pub fn SavedGame.damaged(shape: Shape, was_solved: Bool) -> SavedGame {
   SavedGame { sheet: Sheet(shape), was_solved, hints: none }
 }
 
-pub fn SavedGame.is_unaided(self) -> Bool { @was_solved and @hints == 0 }
+pub fn SavedGame.is_begun(self) -> Bool {
+  // Even an unknown count may have had a hint added to it.
+  has_hint = @hinted_on is not none or (@hints is some(count) and count > 0)
+  not @was_solved and (has_hint or @sheet.has_marks())
+}
 
 // Returns false if a hint that's asked for now is free.
 pub fn SavedGame.count_hint(edit self) -> Bool {

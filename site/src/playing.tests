@@ -36,6 +36,17 @@ pub fn press_h(tab: BrowserTab, times: Int) {
   for _ in 0..times { tab.press("h") }
 }
 
+// The open book's headings and rows, from top to bottom.
+pub fn book_lines(tab: BrowserTab) -> List<Text> { tab.texts(css(".book h3, .book li")) }
+
+// Opens the book, reads its rows and closes it.
+pub fn book_rows(tab: BrowserTab) -> List<Text> {
+  tab.click("Order book")
+  rows = tab.texts(css(".book li"))
+  tab.press("escape")
+  rows
+}
+
 // The canvas's color near the middle of a cell. The offsets are in cells.
 pub fn color_in(tab: BrowserTab, name: Str, across: F64 = 0.0, down: F64 = 0.0) -> TestColor {
   (canvas, box) = (tab.bounding_box(css(".board canvas")), tab.bounding_box(cell(name)))

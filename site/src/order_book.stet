@@ -1,0 +1,64 @@
+import icons { Icon }
+import widgets/dialog
+import ./bakery { Order, Portion }
+import ./book { Entry, chapter, entry_for, totals }
+import ./commands
+import ./game
+
+pub var is_open = false
+
+pub view OrderBookButton() {
+  <button class="link" on.click={@is_open = true}>"Order book"</button>
+  if @is_open { <OrderBook/> }
+}
+
+view OrderBook() {
+  live entries = game.played_orders().filter_map(order => entry_for(order, game.game_of(order)))
+
+  <dialog.Dialog class="book" aria-label="Your games" on.close={@is_open = false}>
+    <div class="spread">
+      <h2>"Your order book"</h2>
+      <button class="ghost icon" aria-label="Close" on.click={@is_open = false}>
+        <Icon name={icons.x}/>
+      </button>
+    </div>
+    if game.is_unreadable {
+      <p class="warning" role="alert">
+        "Your saved games couldn't be read, so they may be missing here. Reload to try again."
+      </p>
+    }
+    <div class="chapters">
+      for portion in Portion.all {
+        <Chapter portion={portion} listed={chapter(@entries, portion)}/>
+      }
+    </div>
+  </dialog.Dialog>
+}
+
+view Chapter(portion: Portion, listed: List<Entry>) {
+  <section>
+    <h3><b>"{portion.label}:"</b>" {totals(listed)}"</h3>
+    if not listed.is_empty() {
+      <ul>
+        for entry in listed {
+          <li>
+            <button
+              class="plain"
+              class.finished={entry.is_finished}
+              class.unaided={entry.is_finished and entry.hints == 0}
+              aria-current={entry.order == game.order}
+              on.click={choose(entry.order)}
+            >
+              "No. {entry.order.number}: {entry.words()}"
+            </button>
+          </li>
+        }
+      </ul>
+    }
+  </section>
+}
+
+fn choose(order: Order) {
+  @is_open = false
+  if order != game.order { commands.serve(order) }
+}
