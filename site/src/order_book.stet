@@ -1,5 +1,6 @@
 import icons { Icon }
 import widgets/dialog
+import widgets/list_keys
 import ./bakery { Order, Portion }
 import ./book { Entry, chapter, entry_for, totals }
 import ./commands
@@ -27,7 +28,7 @@ view OrderBook() {
         "Your saved games couldn't be read, so they may be missing here. Reload to try again."
       </p>
     }
-    <div class="chapters">
+    <div class="chapters" on.keydown={move_focus(event)}>
       for portion in Portion.all {
         <Chapter portion={portion} listed={chapter(@entries, portion)}/>
       }
@@ -61,4 +62,28 @@ view Chapter(portion: Portion, listed: List<Entry>) {
 fn choose(order: Order) {
   @is_open = false
   if order != game.order { commands.serve(order) }
+}
+
+// Tab alone could take thousands of presses to reach the Feasts.
+fn move_focus(event: KeyEvent) {
+  move = list_keys.move_for(event.key, :column) else return
+  selector = match move {
+    :next_page => ".chapters section:focus-within ~ section li:first-child button"
+    :previous_page => ".chapters section:has(~ section:focus-within) li:first-child button"
+    else => ".chapters button"
+  }
+
+  rows = Window.find(selector, "")
+  step = match move {
+    :next_page => list_keys.Move.first
+    :previous_page => :last
+    else => move
+  }
+
+  focused = rows.find_where(((_, has_focus)) => has_focus)
+  Window.focus_match(
+    selector,
+    list_keys.item_after(step, focused, rows.size, :stop, _ => true) else return,
+  )
+  event.prevent_default()
 }

@@ -116,6 +116,33 @@ test "no key reaches the slab behind the book, and the present puzzle's row chan
   expect tab.name_of(cell("D1")) == "D1" and tab.is_disabled("Undo")
 }
 
+test "the arrows go from row to row, and the page keys from portion to portion" {
+  set_time_limit(120s)
+  tab = open_game("/?portion=feast&number=7")
+  press_h(tab, 1)
+  for number in 1..=3 {
+    tab.store_file("games/nibble-{number}", saved_text("B1").bytes)
+  }
+
+  tab.click("Order book")
+  tab.focus("No. 1: 1 nut shaded")
+  for (key, row) in [
+    ("down", "No. 2: 1 nut shaded"),
+    ("pagedown", "No. 7: 0 nuts shaded, 1 hint"),
+    ("up", "No. 3: 1 nut shaded"),
+    ("end", "No. 7: 0 nuts shaded, 1 hint"),
+    ("pageup", "No. 1: 1 nut shaded"),
+    ("up", "No. 1: 1 nut shaded"),
+    ("tab", "No. 2: 1 nut shaded"),
+  ] {
+    tab.press(key)
+    expect tab.is_focused(row)
+  }
+
+  tab.press("space")
+  expect tab.is_visible("Nibble no. 2")
+}
+
 test "the open book follows another tab's play" {
   (reader, player) = (open_game(), open_game("/?portion=nibble&number=2"))
   reader.click("Order book")
