@@ -135,7 +135,7 @@ pub fn finished_orders() -> Set<Order> {
   Set.of(played_orders().filter(order => game_of(order).was_solved))
 }
 
-// These two haven't been checked against their puzzles.
+// These two give a sheet of the right size, but only `checked` finds a mark on a sample.
 pub fn game_of(order: Order) -> SavedGame {
   stored = stored_game(order)
   played = @unsaved.get(key_of(order)) else return stored
@@ -151,6 +151,7 @@ fn stored_game(order: Order) -> SavedGame {
       SavedGame.unplayed(shape)
     }
 
+  if not game.sheet.is_sized(shape) { return SavedGame.damaged(shape, game.was_solved) }
   game.catch_up(@tally.value.of(order))
   game
 }

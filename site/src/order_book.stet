@@ -3,10 +3,16 @@ import widgets/dialog
 import widgets/list_keys
 import ./bakery { Order, Portion }
 import ./book { Entry, chapter, entry_for, totals }
+import ./clues { Clues }
 import ./commands
 import ./game
+import ./oven
+import ./pantry { SavedGame }
 
 pub var is_open = false
+
+// The puzzles whose saved sheets have been found with a mark on a sample.
+var misfits = Map<Order, Clues>()
 
 pub view OrderBookButton() {
   <button class="link" on.click={@is_open = true}>"Order book"</button>
@@ -14,7 +20,18 @@ pub view OrderBookButton() {
 }
 
 view OrderBook() {
-  live entries = game.played_orders().filter_map(order => entry_for(order, game.game_of(order)))
+  live entries = game.played_orders().filter_map(order => entry_for(order, shown_game(order)))
+
+  // The book can't wait for every puzzle to be baked, so it corrects a damaged game's row
+  // afterward.
+  task find_misfits {
+    restart on @entries
+
+    for order in @entries.map(entry => entry.order) {
+      clues = await oven.clues_of(order)
+      if not shown_game(order).suits(clues) { @misfits[order] = clues }
+    }
+  }
 
   <dialog.Dialog class="book" aria-label="Your games" on.close={@is_open = false}>
     <div class="spread">
@@ -57,6 +74,12 @@ view Chapter(portion: Portion, listed: List<Entry>) {
       </ul>
     }
   </section>
+}
+
+fn shown_game(order: Order) -> SavedGame {
+  if order == game.order { return game.current }
+  saved = game.game_of(order)
+  if @misfits.get(order) is some(clues) { saved.checked(clues) } else { saved }
 }
 
 fn choose(order: Order) {

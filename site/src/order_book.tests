@@ -89,6 +89,27 @@ test "games that were saved before hints were counted are listed, with begun one
   expect verdict(tab) == "Finished."
 }
 
+test "a damaged game has no marks and an unknown count, whichever puzzle is open" {
+  set_time_limit(120s)
+  tab = open_game(each("/", "/?portion=platter&number=1"))
+  on_sample = saved_text("B1 D2", was_solved: true).replace(`{"was`, `{"hints":0,"was`)
+  for (key, stored) in [
+    ("nibble-1", on_sample),
+    ("nibble-2", "crumbs"),
+    ("nibble-9999", saved_text("C1")),
+    ("slice-1", saved_text("B1")),
+    ("nibble-01", saved_text("B1")),
+  ] {
+    tab.store_file("games/{key}", stored.bytes)
+  }
+
+  tab.click("Order book")
+  expected: List<Text> = ["Nibble: 1 finished (0 unaided), 0 begun", "No. 1: finished", no_slices]
+  expect test_tabs.becomes_true(1s, () => book_lines(tab)[..3] == expected)
+  tab.store_file("games/nibble-9999", saved_text("B1").bytes)
+  expect book_lines(tab)[1] == "No. 9999: 1 nut shaded"
+}
+
 test "a hint begins a game whose count is unknown" {
   tab = open_game()
   tab.store_file("games/nibble-1", saved_text("").bytes)

@@ -68,9 +68,7 @@ pub fn SavedGame.suits(self, clues: Clues) -> Bool {
       @sheet.marks[sample.cell.row][sample.cell.column] == Mark { shade: :blank, drops: none }
     })
 
-  @sheet.marks.size == clues.shape.rows
-    and @sheet.marks.all(row => row.size == clues.shape.columns)
-    and clues.samples.all(sample => @sheet.at(sample.cell) == Mark {})
+  @sheet.is_sized(clues.shape) and clues.samples.all(sample => @sheet.at(sample.cell) == Mark {})
 }
 
 // The game as it may be shown.

@@ -58,6 +58,10 @@ pub fn Sheet.nuts(self) -> List<List<Bool>> {
   @marks.map(row => row.map(mark => mark.shade == :nut))
 }
 
+pub fn Sheet.is_sized(self, shape: Shape) -> Bool {
+  @marks.size == shape.rows and @marks.all(row => row.size == shape.columns)
+}
+
 pub fn Sheet.has_marks(self) -> Bool { @marks.any(row => row.any(mark => mark != Mark {})) }
 
 pub fn Sheet.nut_count(self) -> Int { @marks.sum(row => row.count(mark => mark.shade == :nut)) }
