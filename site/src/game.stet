@@ -37,6 +37,7 @@ pub live hidden_nuts = @puzzle.slab.nut_cells().size
 
 pub live current = game_of(@order).checked(@clues)
 pub live is_unreadable = @games.is_unavailable
+pub live has_all_games = not @games.is_loading and not @is_unreadable
 pub live can_save = not @is_unreadable and not @unsaved.has(key_of(@order))
 
 pub live sheet = @current.sheet

@@ -5,6 +5,7 @@ import ./bakery { Order, Portion }
 import ./book { Entry, chapter, entry_for, totals }
 import ./clues { Clues }
 import ./commands
+import ./copies { CopyButtons }
 import ./game
 import ./oven
 import ./pantry { SavedGame }
@@ -45,6 +46,7 @@ view OrderBook() {
         "Your saved games couldn't be read, so they may be missing here. Reload to try again."
       </p>
     }
+    <CopyButtons/>
     <div class="chapters" on.keydown={move_focus(event)}>
       for portion in Portion.all {
         <Chapter portion={portion} listed={chapter(@entries, portion)}/>
