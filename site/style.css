@@ -157,6 +157,8 @@ dialog.book {
   text-align: start;
 }
 
+.book .outcome { margin: 0; text-align: center }
+.book .outcome small { color: var(--muted-foreground) }
 .chapters { min-height: 6rem; overflow-y: auto; scroll-padding-block: 3.5rem 0.5rem }
 .chapters section { margin: 0; padding: 0; border-top: 1px solid var(--border) }
 

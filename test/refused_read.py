@@ -43,6 +43,15 @@ def play_in_every_way(tab):
     tab.expect(says("Finished."), "an unknown count")
 
 
+def expect_book_to_warn(tab):
+    tab.click("Order book")
+    book = "document.querySelector('dialog')"
+    tab.expect(f"{book}?.innerText.includes(`{WARNING}`)", "the book to warn")
+    disabled = f"[...{book}.querySelectorAll('button:disabled')].map(it => it.innerText.trim())"
+    assert tab.run(disabled) == ["Save a copy", "Load a copy"]
+    tab.click("Close")
+
+
 def says(words):
     return f"document.body.innerText.includes(`{words}`)"
 
@@ -56,6 +65,7 @@ with open_tab() as tab:
     for recovers in [True, False]:
         tab.visit(NIBBLE, REFUSE)
         tab.expect(says(WARNING), "a warning")
+        expect_book_to_warn(tab)
         if recovers:
             tab.run("isRefusing = false")
         play_in_every_way(tab)

@@ -1,7 +1,9 @@
 import test_tabs { BrowserTab, css }
 import ./bakery { Order }
 import ./fixtures { saved_text }
-import ./playing { click_cells, open_game, press_h }
+import ./playing {
+  book_lines, book_rows, cell, click_cells, headline, open_game, press_h, start_over, verdict,
+}
 
 with test_tabs
 
@@ -10,6 +12,32 @@ fn saved_copy(tab: BrowserTab) -> Text {
   tab.click("Save a copy")
   tab.press("escape")
   (tab.downloads().last() else panic("a file is downloaded")).text()
+}
+
+const loaded = "The copy is loaded."
+
+// Returns what the book says, and closes it.
+fn load(tab: BrowserTab, contents: [u8]) -> Text {
+  tab.add_file("copy.json", "application/json", contents)
+  tab.click("Order book")
+  expect tab.is_visible("A copy takes your games to another browser.")
+  tab.type(css(".book input[type=file]"), "copy.json")
+  expect test_tabs.becomes_true(1s, () => not tab.is_visible("Loading the copy…"))
+  said = tab.texts(css(".outcome")).join("")
+  tab.press("escape")
+  said
+}
+
+fn nuts(tab: BrowserTab) -> Text {
+  cells = Order {}.portion.shape().cells().map(it => it.name())
+  cells.filter(name => tab.name_of(cell(name)).ends_with("nut")).join(" ")
+}
+
+// A copy of one nibble, whose game is given as its nuts and its count.
+fn copy_with(names: Str, hints: Int?, was_solved: Bool = false) -> Text {
+  `{"title":"Syrup Through the Layers: an order book","games":{"nibble-1":`
+    + saved_text(names, was_solved: was_solved, hints: hints)
+    + "}}"
 }
 
 test "a copy has every game, even one that can't be read" {
@@ -22,4 +50,102 @@ test "a copy has every game, even one that can't be read" {
   found = games.map((order, it) => "{order.name()} {it.sheet.nut_count()} {it.hints else -1}")
   expect found.sorted() == ["Feast no. 3 0 -1", "Nibble no. 1 1 1", "Nibble no. 2 3 -1"]
   expect tab.downloads().size == 1
+}
+
+test "a copy from another browser is merged, and loading it again changes nothing" {
+  set_time_limit(120s)
+  home = open_game("/", browser: "home")
+  press_h(home, 10)
+  home.click("Next puzzle")
+  click_cells(home, "B1")
+  home.visit("/?portion=feast&number=7")
+  click_cells(home, "B1 D2")
+  copied = saved_copy(home)
+
+  tab = open_game()
+  click_cells(tab, "D1")
+  for name in ["Next puzzle", "Run syrup over my guess", "Hint"] { tab.click(name) }
+  for _ in 0..2 {
+    expect load(tab, copied.bytes) == loaded
+    expect book_rows(tab)
+      == ["No. 2: 1 nut shaded, 1 hint", "No. 1: finished with 5 hints", "No. 7: 2 nuts shaded"]
+    expect tab.is_visible("Nibble no. 2") and nuts(tab) == "B1" and tab.is_visible("Hint")
+    expect not tab.is_checked("Run syrup over my guess")
+  }
+
+  tab.reload()
+  expect nuts(tab) == "B1"
+  tab.click("Previous puzzle")
+  expect nuts(tab) == "D1"
+    and tab.count(css(".cells [aria-label*=',']:not([aria-label*=sample])")) == 1
+}
+
+test "a file that isn't a whole copy changes nothing" {
+  set_time_limit(120s)
+  tab = open_game()
+  click_cells(tab, "D1")
+  whole = copy_with("B1", 3, was_solved: true).bytes
+  files: List<List<u8>> = [[], "hello".bytes, whole[..whole.size / 2], [0xff, 0xfe]]
+  for contents in files {
+    expect load(tab, contents) == "That file isn't a copy of an order book."
+  }
+
+  expect book_rows(tab) == ["No. 1: 1 nut shaded"]
+  tab.click("Undo")
+  expect nuts(tab) == ""
+}
+
+test "Undo and the hint last unless the copy changes the marks" {
+  set_time_limit(120s)
+  tab = open_game()
+  click_cells(tab, "D1")
+  press_h(tab, 1)
+  expect load(tab, copy_with("B1", 3).bytes) == loaded
+  expect nuts(tab) == "D1" and tab.is_visible("Show me")
+  start_over(tab)
+  expect tab.is_enabled("Undo") and book_rows(tab) == ["No. 1: 0 nuts shaded, 3 hints"]
+  expect load(tab, copy_with("B1", 3).bytes) == loaded
+  expect nuts(tab) == "B1" and tab.is_disabled("Undo")
+}
+
+test "a copy's count replaces an unaided finish's, and no copy brings that back" {
+  set_time_limit(120s)
+  tab = open_game()
+  click_cells(tab, "D1 C2 D3")
+  steps: List<(Int?, Text)> = [
+    (2, "Finished with 2 hints."),
+    (0, "Finished with 2 hints."),
+    (none, "Finished."),
+    (0, "Finished."),
+  ]
+  for (hints, said) in steps {
+    expect load(tab, copy_with("", hints).bytes) == loaded and verdict(tab) == said
+  }
+}
+
+// D2 is a sample, and A1 is on the rim.
+test "a sheet that doesn't fit is damaged, whether it's mine or the copy's" {
+  set_time_limit(120s)
+  (mine, theirs, kept) = each(
+    (none, "B1 D2", ""),
+    (some("E3"), "B1 D2", "E3"),
+    (some("E3"), "A1", "E3"),
+    (some("D2"), "B1", "B1"),
+  )
+  tab = open_game()
+  if mine is some(names) {
+    tab.store_file("games/nibble-1", saved_text(names, hints: 0).bytes)
+  }
+
+  expect load(tab, copy_with(theirs, 0, was_solved: true).bytes) == loaded
+  expect nuts(tab) == kept and book_rows(tab) == ["No. 1: finished"]
+}
+
+test "a copy that's loaded in one tab reaches another, and keeps its marks" {
+  set_time_limit(120s)
+  (loader, player) = (open_game("/?portion=slice&number=1"), open_game("/?portion=nibble&number=1"))
+  click_cells(player, "D1")
+  expect load(loader, copy_with("B1", 2).bytes) == loaded
+  click_cells(player, "C2 D3")
+  expect verdict(player) == "Finished with 2 hints."
 }

@@ -64,12 +64,7 @@ test "hints in two tabs add up, and don't end each other's Undo" {
 
 test "a game that's old or damaged has an unknown count for good" {
   set_time_limit(120s)
-  stored = each(
-    saved_text(""),
-    "crumbs",
-    saved_text("D2").replace(`{"was`, `{"hints":0,"was`),
-    saved_text("A1").replace(`{"was`, `{"hints":0,"was`),
-  )
+  stored = each(saved_text(""), "crumbs", saved_text("D2", hints: 0), saved_text("A1", hints: 0))
   tab = open_game()
   tab.store_file("games/nibble-1", stored.bytes)
   press_h(tab, 1)

@@ -18,11 +18,12 @@ pub fn bake(spoonfuls: List<Int>, sketch: Str) -> Slab {
   slab
 }
 
-// A nibble as a browser held it before hints were counted, with the same mark in each of these
-// cells.
-pub fn saved_text(names: Str, mark: Str = `{"shade":"nut"}`, was_solved: Bool = false) -> Text {
+// A nibble as a browser holds it, with the same mark in each of these cells. With no `hints`, it's
+// as it was saved before they were counted.
+pub fn saved_text(names: Str, mark: Str = `{"shade":"nut"}`, was_solved: Bool = false, hints: Int? = none) -> Text {
   cells = Shape { rows: 3, columns: 6 }.cells()
   marks = cells.map(cell => if names.contains(cell.name()) { mark } else { `{"shade":"blank"}` })
   rows = List.filled_by(3, row => "[{marks[6 * row..6 * row + 6].join(",")}]")
-  `{"was_solved":` + "{was_solved}" + `,"sheet":{"marks":[` + rows.join(",") + "]}}"
+  count = hints.map(it => `,"hints":` + "{it}") else ""
+  `{"was_solved":` + "{was_solved}{count}" + `,"sheet":{"marks":[` + rows.join(",") + "]}}"
 }

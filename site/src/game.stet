@@ -4,6 +4,7 @@ import extra/undo
 import ./address
 import ./bakery { Order, Portion, bake }
 import ./hint { Hint }
+import ./oven
 import ./pantry { Habits, SavedGame, Tally, key_of, order_of }
 import ./sheet { Sheet }
 import ./tracing { Tracing }
@@ -91,7 +92,7 @@ pub fn change_to(take changed: Sheet) {
   save(changed)
 }
 
-// Undo mustn't erase what another tab has done to this puzzle.
+// Undo mustn't erase what another tab or a copy has done to this puzzle.
 fn drop_stale_history() {
   if @last_made != @sheet { @history.clear() }
 }
@@ -125,6 +126,27 @@ fn keep(take game: SavedGame) {
     // The game that couldn't be read may have had any number of hints.
     @unsaved[key_of(@order)] = SavedGame { ..game, hints: none }
   }
+}
+
+// Merges a copy's games into these, all at once. Returns false, and does nothing, if it might
+// replace one that hasn't been read.
+pub fn merge(copies: Map<Order, SavedGame>) -> Bool {
+  if not @has_all_games { return false }
+  for order, copied in copies {
+    (key, stored) = (key_of(order), stored_game(order))
+    loaded = merged(order, stored, copied)
+    if loaded != stored { @games.set(key, loaded) }
+    if @unsaved.get(key) is some(played) { @unsaved[key] = merged(order, played, copied) }
+  }
+
+  drop_stale_history()
+  true
+}
+
+fn merged(order: Order, mine: SavedGame, copied: SavedGame) -> SavedGame {
+  if not mine.clashes_with(copied, order.portion.shape()) { return mine.merged_with(copied) }
+  baked = oven.clues_of(order)
+  mine.checked(baked).merged_with(copied.checked(baked))
 }
 
 pub fn played_orders() -> List<Order> {

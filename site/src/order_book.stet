@@ -29,7 +29,8 @@ view OrderBook() {
     restart on @entries
 
     for order in @entries.map(entry => entry.order) {
-      clues = await oven.clues_of(order)
+      await oven.prepare(order)
+      clues = oven.clues_of(order)
       if not shown_game(order).suits(clues) { @misfits[order] = clues }
     }
   }

@@ -92,7 +92,7 @@ test "games that were saved before hints were counted are listed, with begun one
 test "a damaged game has no marks and an unknown count, whichever puzzle is open" {
   set_time_limit(120s)
   tab = open_game(each("/", "/?portion=platter&number=1"))
-  on_sample = saved_text("B1 D2", was_solved: true).replace(`{"was`, `{"hints":0,"was`)
+  on_sample = saved_text("B1 D2", was_solved: true, hints: 0)
   for (key, stored) in [
     ("nibble-1", on_sample),
     ("nibble-2", "crumbs"),

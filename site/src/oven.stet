@@ -6,10 +6,11 @@ import ./clues { Clues }
 
 var baked = Map<Order, Clues>()
 
-// Waits for them, the first time.
-pub fn clues_of(order: Order) -> Clues {
-  if @baked.get(order) is some(clues) { return clues }
+// Waits for the puzzle to be baked in the background, so that `clues_of` is quick.
+pub fn prepare(order: Order) {
+  if @baked.has(order) { return }
   clues = await worker.run(() => bake(order).clues) else bake(order).clues
   @baked[order] = clues
-  clues
 }
+
+pub fn clues_of(order: Order) -> Clues { @baked.get(order) else bake(order).clues }

@@ -76,6 +76,22 @@ pub fn SavedGame.checked(self, clues: Clues) -> SavedGame {
   if @suits(clues) { self } else { SavedGame.damaged(clues.shape, @was_solved) }
 }
 
+// My game, once a copy's has been loaded into it.
+pub fn SavedGame.merged_with(self, copied: SavedGame) -> SavedGame {
+  SavedGame {
+    sheet: if @sheet.has_marks() { @sheet } else { copied.sheet },
+    was_solved: @was_solved or copied.was_solved,
+    hints: if (@hints, copied.hints) is (some(mine), some(theirs)) { max(mine, theirs) } else { none },
+    hinted_on: if @hinted_on is none { copied.hinted_on } else { @hinted_on },
+  }
+}
+
+// Whether both games have to be checked before they're merged. Otherwise any damage is carried into
+// the result, and found when that's read, which saves baking the puzzle.
+pub fn SavedGame.clashes_with(self, copied: SavedGame, shape: Shape) -> Bool {
+  @sheet != copied.sheet and self != SavedGame.unplayed(shape)
+}
+
 // How many hints each puzzle has had, at least, by its key.
 pub data Tally { hints: Map<Text, Size> = Map() }
 Tally is Json

@@ -48,7 +48,7 @@ test "a sheet that's the wrong size or breaks the rules is damaged, and its fini
     ("nibble-1", "A1", 0),
     ("nibble-1", "B1 C1", 0),
   )
-  written = saved_text(names, was_solved: true).replace(`{"was`, `{"hints":2,"was`)
+  written = saved_text(names, was_solved: true, hints: 2)
   games = unpack(copy_of(key, written)) else panic("it's a copy")
   game = games.values()[0]
   expect game.was_solved and game.sheet.nut_count() == nuts

@@ -7,8 +7,8 @@
 //        7  9  2  0 11  2
 import test_tabs { BrowserTab, TestColor, css, open_tab }
 
-pub fn open_game(address: Str = "/") -> BrowserTab {
-  tab = open_tab(address)
+pub fn open_game(address: Str = "/", browser: Str = "tab") -> BrowserTab {
+  tab = open_tab(address, browser: browser)
   tab.set_frame_rate(10)
   next_frame()
   tab
