@@ -17,11 +17,6 @@ REFUSE = """
 """
 
 
-def wait_for_saves(tab):
-    is_free_to_leave = "dispatchEvent(new Event('beforeunload', { cancelable: true }))"
-    tab.expect(is_free_to_leave, "every save to finish")
-
-
 def expect_nuts(tab, names):
     shaded = """[...document.querySelectorAll('.cells [aria-label$=nut]')]
         .map(cell => cell.ariaLabel.slice(0, 2)).join(' ')"""
@@ -60,7 +55,7 @@ with open_tab() as tab:
     tab.visit(NIBBLE)
     tab.shade("B1")
     tab.shade("D1")
-    wait_for_saves(tab)
+    tab.wait_for_saves()
 
     for recovers in [True, False]:
         tab.visit(NIBBLE, REFUSE)
@@ -70,7 +65,7 @@ with open_tab() as tab:
             tab.run("isRefusing = false")
         play_in_every_way(tab)
         tab.expect(says(WARNING), "the warning to stay")
-        wait_for_saves(tab)
+        tab.wait_for_saves()
 
         tab.visit(NIBBLE)
         expect_nuts(tab, "B1 D1")

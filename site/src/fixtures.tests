@@ -20,7 +20,12 @@ pub fn bake(spoonfuls: List<Int>, sketch: Str) -> Slab {
 
 // A nibble as a browser holds it, with the same mark in each of these cells. With no `hints`, it's
 // as it was saved before they were counted.
-pub fn saved_text(names: Str, mark: Str = `{"shade":"nut"}`, was_solved: Bool = false, hints: Int? = none) -> Text {
+pub fn saved_text(
+  names: Str,
+  mark: Str = `{"shade":"nut"}`,
+  was_solved: Bool = false,
+  hints: Int? = none,
+) -> Text {
   cells = Shape { rows: 3, columns: 6 }.cells()
   marks = cells.map(cell => if names.contains(cell.name()) { mark } else { `{"shade":"blank"}` })
   rows = List.filled_by(3, row => "[{marks[6 * row..6 * row + 6].join(",")}]")

@@ -28,7 +28,8 @@ view OrderBook() {
   task find_misfits {
     restart on @entries
 
-    for order in @entries.map(entry => entry.order) {
+    for entry in Portion.all.flat_map(portion => chapter(@entries, portion)) {
+      order = entry.order
       await oven.prepare(order)
       clues = oven.clues_of(order)
       if not shown_game(order).suits(clues) { @misfits[order] = clues }

@@ -81,7 +81,11 @@ pub fn SavedGame.merged_with(self, copied: SavedGame) -> SavedGame {
   SavedGame {
     sheet: if @sheet.has_marks() { @sheet } else { copied.sheet },
     was_solved: @was_solved or copied.was_solved,
-    hints: if (@hints, copied.hints) is (some(mine), some(theirs)) { max(mine, theirs) } else { none },
+    hints: if (@hints, copied.hints) is (some(mine), some(theirs)) {
+      max(mine, theirs)
+    } else {
+      none
+    },
     hinted_on: if @hinted_on is none { copied.hinted_on } else { @hinted_on },
   }
 }

@@ -1,5 +1,4 @@
 import ./fixtures { at, saved_text }
-import ./sheet { Sheet }
 
 fn two_games() -> Map<Order, SavedGame> {
   feast = Order { portion: :feast, number: 9999 }

@@ -64,6 +64,10 @@ class Tab:
         self.expect("!window.isLeaving && document.querySelector('canvas')", "the page to open")
         self.call("Page.removeScriptToEvaluateOnNewDocument", **added)
 
+    def wait_for_saves(self):
+        is_free_to_leave = "dispatchEvent(new Event('beforeunload', { cancelable: true }))"
+        self.expect(is_free_to_leave, "every save to finish")
+
     def click(self, name):
         self.run(f"""[...document.querySelectorAll('button')]
             .find(button => (button.ariaLabel ?? button.innerText.trim()) == {json.dumps(name)})

@@ -1,0 +1,83 @@
+#!/usr/bin/env python3
+"""With 2,000 games, the book opens within a second, and a copy carries them all. The workers and
+the clock are real here. For more games, pass how many there should be in each portion."""
+import json
+import sys
+import tempfile
+import time
+from pathlib import Path
+
+from support.chromium import PATIENCE_SECONDS, open_tab
+
+EACH = int(sys.argv[1]) if len(sys.argv) > 1 else 500
+SHAPES = {"nibble": (3, 6), "slice": (4, 7), "platter": (5, 9), "feast": (6, 11)}
+TITLE = "Syrup Through the Layers: an order book"
+
+FIRST_ROW = "document.querySelector('.book li').textContent"
+
+# A second frame begins only once the first, with the book in it, has been laid out and painted.
+TIME_OPENING = """(async () => {
+    const start = performance.now()
+    ;[...document.querySelectorAll('button')].find(it => it.innerText == 'Order book').click()
+    for (const _ of [1, 2]) await new Promise(requestAnimationFrame)
+    return [performance.now() - start, document.querySelectorAll('.book li').length]
+})()"""
+
+
+def game(rows, columns, number):
+    marks = [[{"shade": "blank"} for _ in range(columns)] for _ in range(rows)]
+    marks[0][0]["shade"] = "pastry"
+    sheet = {"marks": marks}
+    return {"sheet": sheet, "was_solved": number % 2 == 0, "hints": 3, "hinted_on": sheet}
+
+
+def load(tab, path):
+    tab.expect("document.querySelector('.book .choices button:enabled')", "the games to be read")
+    field = tab.call("Runtime.evaluate", expression="document.querySelector('.book input')")
+    tab.call("DOM.setFileInputFiles", files=[str(path)], objectId=field["result"]["objectId"])
+    tab.expect("document.querySelector('.outcome').innerText == 'The copy is loaded.'", "a load")
+
+
+def save(tab, folder):
+    tab.call("Browser.setDownloadBehavior", behavior="allow", downloadPath=str(folder))
+    tab.click("Save a copy")
+    path, deadline = folder / "syrup-order-book.json", time.monotonic() + PATIENCE_SECONDS
+    while not (path.exists() and path.stat().st_size):
+        assert time.monotonic() < deadline, "expected a download"
+        time.sleep(0.05)
+    return path
+
+
+games = {
+    f"{portion}-{number}": game(*shape, number)
+    for portion, shape in SHAPES.items()
+    for number in range(1, EACH + 1)
+}
+
+# C3 is one of this puzzle's samples, which only baking it can show.
+games["nibble-1"]["sheet"]["marks"][2][2]["shade"] = "pastry"
+
+with open_tab() as tab, tempfile.TemporaryDirectory() as folder:
+    given = Path(folder, "given.json")
+    given.write_text(json.dumps({"title": TITLE, "games": games}))
+    tab.visit("/?portion=feast&number=9999")
+    tab.click("Order book")
+    start = time.monotonic()
+    load(tab, given)
+    print(f"{len(games)} games were loaded in {time.monotonic() - start:.1f} s")
+    tab.wait_for_saves()
+
+    tab.visit("/?portion=feast&number=9999")
+    tab.expect(f"document.body.innerText.includes('{EACH // 2 * 4} finished in all')", "the games")
+    milliseconds, rows = tab.run(TIME_OPENING)
+    print(f"the book opened in {milliseconds:.0f} ms")
+
+    # A few other puzzles have a sample at A1, and their rows may have gone already.
+    assert rows > 0.95 * len(games)
+    assert milliseconds < 1000 * max(1, len(games) / 2000)
+    tab.expect(f"{FIRST_ROW} == 'No. 3: 0 nuts shaded, 3 hints'", "the damaged game's row to go")
+
+    saved = save(tab, Path(folder, "first"))
+    assert json.loads(saved.read_text()) == {"title": TITLE, "games": games}
+    load(tab, saved)
+    assert save(tab, Path(folder, "second")).read_text() == saved.read_text()
