@@ -143,6 +143,7 @@ button { touch-action: manipulation }
 
 dialog.help { width: min(48rem, 100vw - 1.5rem); max-width: none; text-align: start }
 .help h2, .book h2 { margin: 0; color: var(--gold); font: italic 700 1.8rem var(--font-heading) }
+.help h3 { margin: 0 0 0.5rem; font: 700 1.25rem var(--font-heading) }
 .help canvas { display: block; width: 100% }
 .help figure { display: grid; gap: 0.5rem; align-content: start; margin: 0 }
 .help li + li { margin-top: 0.5rem }

@@ -22,6 +22,14 @@ test "the rules show an example, and keys don't reach the slab behind them" {
   expect tab.count(css("dialog")) == 0 and tab.name_of(cell("B1")) == "B1, nut"
 }
 
+test "the rules explain the count and the book" {
+  tab = open_game()
+  tab.click("How to play")
+  for words in ["counts your hints", "The order book lists", "Load a copy"] {
+    expect tab.has_text(css(".help"), words)
+  }
+}
+
 test "the largest portion fits a phone, and takes taps" {
   tab = open_game("/?portion=feast&number=1")
   tab.resize(360, 740)

@@ -30,10 +30,14 @@ view Help(on.close) {
       <Example/>
       <Rules/>
     </div>
+    <Bookkeeping/>
     <details>
       <summary>"Keys"</summary>
       <p>
         "The arrows move, Space uses the tool, and digits pencil an amount. A right click crosses off pastry."
+      </p>
+      <p>
+        "In the order book, the arrows go from row to row, and Page Up and Page Down from portion to portion."
       </p>
       <shortcuts.Sheet commands={commands.commands}/>
     </details>
@@ -58,6 +62,24 @@ view Rules() {
     </li>
     <li>
       "Each shaded nut that gets an odd amount holds back one drop. Your guess's puddles and those stuck drops always total what was poured."
+    </li>
+  </ul>
+}
+
+view Bookkeeping() {
+  <h3>"Hints and the order book"</h3>
+  <ul>
+    <li>
+      "Each puzzle counts your hints until you first finish it. A hint counts when its question appears. “Show me” and the running syrup are free, and so is asking again with just the marks that you had at the last counted hint."
+    </li>
+    <li>
+      "Undo and Start over never lower the count. A game that's damaged, or older than the count, is only called finished, and never unaided."
+    </li>
+    <li>
+      "The order book lists the puzzles that you've begun or finished. Choose a row to open one. “Another helping” serves the next that you haven't finished."
+    </li>
+    <li>
+      "“Save a copy” in the book puts all your games in one file, and “Load a copy” merges it into another browser's. A sheet that has any mark stays as it is. Every finish is kept, with the larger count of hints."
     </li>
   </ul>
 }
