@@ -44,6 +44,7 @@ def expect_book_to_warn(tab):
     tab.expect(f"{book}?.innerText.includes(`{WARNING}`)", "the book to warn")
     disabled = f"[...{book}.querySelectorAll('button:disabled')].map(it => it.innerText.trim())"
     assert tab.run(disabled) == ["Save a copy", "Load a copy"]
+    assert tab.run(f"{book}.querySelectorAll('li').length") == 0
     tab.click("Close")
 
 
@@ -52,6 +53,11 @@ def says(words):
 
 
 with open_tab() as tab:
+    # A hint that came before the games were read would have no count to go in.
+    tab.visit(NIBBLE, "indexedDB.open = () => new EventTarget()")
+    tab.click("Hint")
+    assert not tab.run(says("Show me")) and not tab.run(says(WARNING))
+
     tab.visit(NIBBLE)
     tab.shade("B1")
     tab.shade("D1")

@@ -150,7 +150,9 @@ fn merged(order: Order, mine: SavedGame, copied: SavedGame) -> SavedGame {
 }
 
 pub fn played_orders() -> List<Order> {
-  keys = @games.all.keys() + @games.unreadable + @unsaved.keys() + @tally.value.hints.keys()
+  // Without its saved game, a tallied puzzle would look blank and unfinished.
+  tallied = if @has_all_games { @tally.value.hints.keys() } else { [] }
+  keys = @games.all.keys() + @games.unreadable + @unsaved.keys() + tallied
   Set.of(keys).keys().filter_map(key => order_of(key))
 }
 
