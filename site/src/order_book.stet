@@ -36,7 +36,12 @@ view OrderBook() {
     }
   }
 
-  <dialog.Dialog class="book" aria-label="Your games" on.close={@is_open = false}>
+  <dialog.Dialog
+    class="book"
+    aria-label="Your games"
+    on.keydown={move_focus(event)}
+    on.close={@is_open = false}
+  >
     <div class="spread">
       <h2>"Your order book"</h2>
       <button class="ghost icon" aria-label="Close" on.click={@is_open = false}>
@@ -49,7 +54,7 @@ view OrderBook() {
       </p>
     }
     <CopyButtons/>
-    <div class="chapters" on.keydown={move_focus(event)}>
+    <div class="chapters">
       for portion in Portion.all {
         <Chapter portion={portion} listed={chapter(@entries, portion)}/>
       }

@@ -146,8 +146,8 @@ test "the arrows go from row to row, and the page keys from portion to portion" 
   }
 
   tab.click("Order book")
-  tab.focus("No. 1: 1 nut shaded")
   for (key, row) in [
+    ("down", "No. 1: 1 nut shaded"),
     ("down", "No. 2: 1 nut shaded"),
     ("pagedown", "No. 7: 0 nuts shaded, 1 hint"),
     ("up", "No. 3: 1 nut shaded"),
