@@ -36,6 +36,17 @@ pub fn SavedGame.is_begun(self) -> Bool {
 
 // Returns false if a hint that's asked for now is free.
 pub fn SavedGame.count_hint(edit self) -> Bool {
+  spec earlier = old self
+  claim result
+    == (not earlier.was_solved and (earlier.hinted_on != earlier.sheet or earlier.hints == 0))
+  claim if result { @hinted_on == @sheet } else { identical(self, earlier) }
+  claim if result and earlier.hints is some(count) and count < 1 << 56 { @hints == count + 1 }
+  claim if earlier.hints is none { @hints is none }
+  claim @sheet == earlier.sheet and @was_solved == earlier.was_solved
+
+  // Counted or free, a hint that comes before the first finish rules out an unaided one.
+  claim earlier.was_solved or @hints != 0
+
   // A copy that was edited by hand might name a last hint and yet count none.
   is_asked_again = @hinted_on == @sheet and @hints != 0
   if @was_solved or is_asked_again { return false }
@@ -55,6 +66,10 @@ pub fn order_of(key: Str) -> Order? {
 
 // Makes up for hints that were counted, but never saved with the game.
 pub fn SavedGame.catch_up(edit self, tallied: Size) {
+  claim identical(self, SavedGame { ..old self, hints: @hints })
+  claim if @was_solved or old @hints is none { @hints == old @hints }
+  claim if not @was_solved and old @hints is some(count) { @hints == max(count, tallied) }
+
   if not @was_solved and @hints is some(count) { @hints = max(count, tallied) }
 }
 
@@ -73,11 +88,29 @@ pub fn SavedGame.suits(self, clues: Clues) -> Bool {
 
 // The game as it may be shown.
 pub fn SavedGame.checked(self, clues: Clues) -> SavedGame {
+  require clues.samples.all(sample => clues.shape.has(sample.cell))
+  claim result.was_solved == @was_solved and result.suits(clues)
+  claim if @suits(clues) {
+    result == self
+  } else {
+    result.hints is none and not result.sheet.has_marks()
+  }
+
   if @suits(clues) { self } else { SavedGame.damaged(clues.shape, @was_solved) }
 }
 
 // My game, once a copy's has been loaded into it.
 pub fn SavedGame.merged_with(self, copied: SavedGame) -> SavedGame {
+  claim result.sheet == if @sheet.has_marks() { @sheet } else { copied.sheet }
+  claim result.was_solved == (@was_solved or copied.was_solved)
+  claim (result.hints is none) == (@hints is none or copied.hints is none)
+  claim if result.hints is some(count) { count == @hints or count == copied.hints }
+
+  // Neither count is lowered, so a finish is unaided only if neither side had a hint.
+  claim if result.hints is some(count) {
+    @hints is some(mine) and count >= mine and copied.hints is some(theirs) and count >= theirs
+  }
+
   SavedGame {
     sheet: if @sheet.has_marks() { @sheet } else { copied.sheet },
     was_solved: @was_solved or copied.was_solved,
@@ -96,6 +129,32 @@ pub fn SavedGame.clashes_with(self, copied: SavedGame, shape: Shape) -> Bool {
   @sheet != copied.sheet and self != SavedGame.unplayed(shape)
 }
 
+pub proof fn checking_can_wait(mine: SavedGame, copied: SavedGame, clues: Clues) {
+  require clues.samples.all(sample => clues.shape.has(sample.cell))
+  require not mine.clashes_with(copied, clues.shape)
+  claim mine.merged_with(copied).checked(clues)
+    == mine.checked(clues).merged_with(copied.checked(clues))
+}
+
+// This holds of what the player sees, whether or not either game is damaged.
+pub proof fn loading_does_no_harm(mine: SavedGame, copied: SavedGame, clues: Clues) {
+  require clues.samples.all(sample => clues.shape.has(sample.cell))
+  claim if mine.checked(clues) returns shown and copied.checked(clues) returns offered {
+    loaded = shown.merged_with(offered)
+    keeps_marks = every r, row in shown.sheet.marks {
+      every c, mark in row { mark == Mark {} or loaded.sheet.marks[r][c] == mark }
+    }
+
+    keeps_finish = loaded.was_solved or not (mine.was_solved or copied.was_solved)
+    hides_no_hint = loaded.hints != 0 or (mine.hints == 0 and copied.hints == 0)
+    loaded.suits(clues)
+      and keeps_marks
+      and keeps_finish
+      and hides_no_hint
+      and loaded.merged_with(offered) == loaded
+  }
+}
+
 // How many hints each puzzle has had, at least, by its key.
 pub data Tally { hints: Map<Text, Size> = Map() }
 Tally is Json
@@ -104,6 +163,8 @@ pub fn Tally.of(self, order: Order) -> Size { @hints.get(key_of(order)) else 0 }
 
 // `count` is the game's own, with the new hint.
 pub fn Tally.add_hint(edit self, order: Order, count: Size?) {
+  claim @of(order) > old @of(order)
+
   @hints[key_of(order)] = max(@of(order) + 1, count else 0)
 }
 

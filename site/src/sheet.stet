@@ -62,7 +62,13 @@ pub fn Sheet.is_sized(self, shape: Shape) -> Bool {
   @marks.size == shape.rows and @marks.all(row => row.size == shape.columns)
 }
 
-pub fn Sheet.has_marks(self) -> Bool { @marks.any(row => row.any(mark => mark != Mark {})) }
+pub fn Sheet.has_marks(self) -> Bool {
+  claim result == any row in @marks {
+    any mark in row { mark.shade != :blank or mark.drops is not none }
+  }
+
+  @marks.any(row => row.any(mark => mark != Mark {}))
+}
 
 pub fn Sheet.nut_count(self) -> Int { @marks.sum(row => row.count(mark => mark.shade == :nut)) }
 
