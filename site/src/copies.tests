@@ -149,3 +149,25 @@ test "a copy that's loaded in one tab reaches another, and keeps its marks" {
   click_cells(player, "C2 D3")
   expect verdict(player) == "Finished with 2 hints."
 }
+
+test "a mark that another tab makes while a copy is loading is kept" {
+  set_time_limit(120s)
+  (loader, player) = (open_game(), open_game())
+  press_h(player, 1)
+  loader.add_file("copy.json", "application/json", copy_with("B1", 2).bytes)
+  loader.click("Order book")
+  loader.type(css(".book input[type=file]"), "copy.json")
+  player.click(cell("D1"))
+  expect loader.is_visible("Loading the copy…")
+  expect test_tabs.becomes_true(1s, () => loader.is_visible(loaded))
+  expect nuts(player) == "D1" and book_rows(player) == ["No. 1: 1 nut shaded, 2 hints"]
+}
+
+test "the last counted hint is still free in the browser that a copy goes to" {
+  set_time_limit(120s)
+  (home, tab) = (open_game("/", browser: "home"), open_game())
+  press_h(home, 1)
+  expect load(tab, saved_copy(home).bytes) == loaded
+  press_h(tab, 1)
+  expect book_rows(tab) == ["No. 1: 0 nuts shaded, 1 hint"]
+}
