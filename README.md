@@ -8,6 +8,11 @@ A logic puzzle, drawn on a canvas. Spoonfuls of syrup are poured over a slab of 
 
 It's written in Stet, whose pages are experimental, and has only been tried in Chromium. The tests need Chromium, Node 22.15 or later, and Python 3.10 or later.
 
+## Questions for the owner
+
+- **Should a hint be refused if the browser will store nothing at all?** For now it's given, and counted until the page is reloaded. After that nothing records it, so a later finish could be called unaided. It's remembered if the browser refuses only the saved games.
+- **Is a puzzle begun if it has no marks, and its count is unknown, but it has had a hint since?** For now it is, and its row says "0 nuts shaded".
+
 ## How to play
 
 - **Click a cell** to shade a nut. The other tools cross off pastry and pencil in amounts. The keyboard works too, and "How to play" lists the keys.
@@ -47,6 +52,13 @@ Proved about play:
 - The numeral that's painted for a spoon, a puddle, a sample, a penciled cell or a soaked one is the amount that the painter was given for it. What it's given, and where the numeral lands, are only tested for a few.
 - A red figure under a puddle is the amount that the painter was given for the guess in that column, and one on a sample is the guess's amount at a sample. Neither is ever an amount that matches. That they appear, and at the right sample, is only tested.
 
+Proved about the count, the book and copies, for one puzzle's game at a time:
+
+- A hint counts exactly when the puzzle was never finished, and its count is 0 or the marks aren't those of the last counted hint. It adds one, and an unknown count stays unknown. After any hint that comes before the first finish, the count isn't 0. That the page counts each hint that it shows, and that nothing else lowers the count, are only tested.
+- A game has a row exactly when it's finished, or has a mark or a counted hint. A portion lists each of its rows once, begun and then finished, in order of number. Finding the games, and the rows' words and totals, are only tested.
+- Given which puzzles are finished, "Another helping" is the nearest one ahead in the portion that isn't, or else the next.
+- A merge keeps your sheet if it has any mark, and otherwise takes the copy's. It keeps either's finish, and the larger count, which is unknown if either is. It changes no mark that you could see, and merging again changes nothing, even if either sheet is damaged. Reading the file, and merging and saving each of its games, are only tested.
+
 The proofs are about calls that return, and don't rule out a panic or an endless loop. Apart from the one about "Clear", they stop short of the page's handlers and views.
 
 Only tested:
@@ -56,6 +68,7 @@ Only tested:
 - The words of every kind of hint, with their figures.
 - The page passes your marks to those rules, and its controls, words, notices, Undo and saving work, in one tab or several.
 - A game that the browser wouldn't read is never saved over, and the picture comes back if the browser wipes its canvases. The scripts in test/ cause both faults in Chromium.
+- The book's keys, its fit at 390 pixels, and that a copy that's cut short anywhere is refused. A script in test/ saves and loads 2,000 games, and times the book's opening.
 - The picture. Tests read back pixels of the nuts, samples, streams, ticks and gold in every portion, and of the puddles, hint trails, red figures and a few numerals in a Nibble.
 - The lettering at 390 pixels. A script in test/ measures every text that's painted, on a crowded sheet and a soaked one of each portion, in the fonts of the machine that runs it.
 
@@ -93,7 +106,11 @@ These were chosen in building it:
 - A hint goes for good when the marks change. Holding its key down takes just one step.
 - The number box is emptied for each puzzle. Its refusal stays until a good number or a change of puzzle.
 - Lettering grows wherever the board is drawn small, until a cell has no more room. So a Feast's falls below 10 pixels in a window that's less than about 360 wide.
-- If the browser won't read the saved games, the page says so. You can still play, but those marks last only until a reload.
+- If the browser won't read the saved games, the page says so. You can still play, but those marks last only until a reload. Such a finish is just "Finished.", and its hints still keep a later one from being unaided.
+- A damaged game keeps its finish if that can be read. A hint replaces its sheet, as a mark does.
+- Only baking a puzzle shows whether a saved sheet has a mark on a sample, and that takes up to 60 ms. So the book opens first, and then corrects such a row as it checks them in the background, from the top. Loading a copy bakes only the puzzles that you've played and whose sheets differ, and says "Loading the copy…" meanwhile.
+- A copy carries the marks of the last counted hint, so asking again with those is free there too, unless that browser has a last hint of its own.
+- In the book, the arrows, Home and End go from row to row, and Page Up and Page Down from portion to portion. The present puzzle's row is bold, and an unaided finish has a star.
 
 ## The code
 
@@ -106,7 +123,8 @@ The page is all in site/src, with tests beside the files that they check.
 | Checking puzzles, for tests and the slow run | audit |
 | Deduction and hints | knowledge, stretch, deduce, hint, wording, trail |
 | The page's state | game, hand, coach, commands, pantry, address, numbering |
+| The order book and its copies | book, parcel, oven |
 | The picture | layout, tracing, streams, paint/ |
-| The views | app, board, toolbox, menu, help |
+| The views | app, board, toolbox, menu, help, order_book, copies |
 
-It uses Stet's look, icons, dialog, shortcuts and extra/undo. Toasts are left out, since a refusal or a hint has to stay beside the slab while you think about it. Tooltips are left out, since the tools are labeled and the keys are in the help.
+It uses Stet's look, icons, dialog, shortcuts, list_keys, uploads' file button and extra/undo. extra/data_table is left out, since the book's rows are sentences in a fixed order, with no columns. Toasts are left out, since a refusal or a hint has to stay beside the slab while you think about it. Tooltips are left out, since the tools are labeled and the keys are in the help.
