@@ -84,7 +84,8 @@ fn is_soaked(tab: BrowserTab, name: Str) -> Bool {
 test "a finished slice soaks slowly from the top, and dries if that's undone" {
   tab = open_game()
   click_cells(tab, "D1 C2 D3")
-  expect message(tab) == "You found all 3 nuts, and all 31 drops are accounted for."
+  expect message(tab)
+    == "You found all 3 nuts, and all 31 drops are accounted for. Finished unaided."
   expect not is_soaked(tab, "B1")
   wait(2500ms)
   expect is_soaked(tab, "B1") and not is_soaked(tab, "B3")
