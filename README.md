@@ -8,11 +8,6 @@ A logic puzzle, drawn on a canvas. Spoonfuls of syrup are poured over a slab of 
 
 It's written in Stet, whose pages are experimental, and has only been tried in Chromium. The tests need Chromium, Node 22.15 or later, and Python 3.10 or later.
 
-## Questions for the owner
-
-- **Should a hint be refused if the browser will store nothing at all?** For now it's given, and counted until the page is reloaded. After that nothing records it, so a later finish could be called unaided. It's remembered if the browser refuses only the saved games.
-- **Is a puzzle begun if it has no marks, and its count is unknown, but it has had a hint since?** For now it is, and its row says "0 nuts shaded".
-
 ## How to play
 
 - **Click a cell** to shade a nut. The other tools cross off pastry and pencil in amounts. The keyboard works too, and "How to play" lists the keys.
@@ -21,6 +16,7 @@ It's written in Stet, whose pages are experimental, and has only been tried in C
 - **There are four portions,** from Nibble to Feast, with 9,999 numbered puzzles in each. The arrows and the "Puzzle number" box go from one to another. The browser keeps your marks, and a puzzle's address opens the same puzzle for a friend.
 - **Each puzzle counts your hints,** up to its first finish. A hint counts when its question appears. "Show me" and the running syrup are free, and so is asking again with just the marks that you had at the last counted hint. Nothing lowers the count. The finished slip gives it, unless it's unknown, as it is for good if the game was damaged or saved before hints were counted.
 - **The order book** lists each portion's begun puzzles and then its finished ones, and a row opens its puzzle. A puzzle is finished once it has ever soaked, and until then it's begun if it has a mark or a counted hint. "Another helping" opens the next number that isn't finished.
+- **The cross beside a begun row** takes that puzzle off the book and clears its marks, once you've chosen "Clear". It's back when you mark it or take a hint there. The hints that it has had still count.
 - **"Save a copy"** in the book downloads all your games, and **"Load a copy"** merges them into another browser's. A sheet with any mark stays as it is, and a blank one gets the copy's marks. A puzzle is finished if it's finished in either. Its count is the larger of the two, or unknown if either is.
 
 ## The rules that it keeps
@@ -96,6 +92,11 @@ The owner has settled these:
 - A file that's cut short or isn't a copy changes nothing. A sheet in a copy that doesn't fit its puzzle is treated as a damaged saved one.
 - No key marks the slab or takes a hint while the book is open. It fits a window 390 pixels wide, and opens within a second with 2,000 games. While the browser won't read the saved games, it says so, and won't save or load a copy.
 - "Another helping" goes on from 9999 to 1, and opens the next number if all are finished.
+- If the browser will store nothing at all, a hint is still given, and counted until the page is reloaded. After that nothing records it, so a later finish could be called unaided. It's remembered if the browser refuses only the saved games.
+- A puzzle with no marks and an unknown count is begun once it has had a hint since, and its row says "0 nuts shaded".
+- Only a begun puzzle can be removed from the book, and not while the browser won't read the saved games. Nothing is removed until you choose "Clear", and no other puzzle changes. The focus begins on "Keep", Escape means "Keep", and either way the book stays open with the focus in it.
+- A removal holds in every tab. You stay on your puzzle, and if that's the one removed, its hint is put away and its Undo and Redo end.
+- A copy that's saved after a removal gives that puzzle no row in another browser. Loading one that has marks for it brings them in, and the row returns.
 
 These were chosen in building it:
 
@@ -110,6 +111,10 @@ These were chosen in building it:
 - A damaged game keeps its finish, unless it's saved in this browser and can't be read at all, as when it has a nut on the rim. A counted hint replaces its sheet, as a mark does.
 - Only baking a puzzle shows whether a saved sheet has a mark on a sample, and that takes up to 60 ms. So the book opens first, and then corrects such a row as it checks them in the background, from the top. Loading a copy bakes only the puzzles that you've played and whose sheets differ, and says "Loading the copy…" meanwhile.
 - A copy carries the marks of the last counted hint, so asking again with those is free there too, unless that browser has a last hint of its own.
+- A removed puzzle keeps its count, known or not, and a copy carries that, since nothing lowers a count. Its last counted hint is still free, and even that brings the row back.
+- A copy with no marks for a removed puzzle brings its row back only if it has a finish, or is begun with more hints than you've had here. A puzzle that was removed in the copy keeps any row that it has here.
+- If another tab finishes a puzzle while you're asked about removing it, "Clear" leaves it alone.
+- After a removal, the focus goes to the portion's next cross, or else its last, or else its heading.
 - In the book, the arrows, Home and End go from row to row, and Page Up and Page Down from portion to portion. The present puzzle's row is bold, and an unaided finish has a star.
 
 ## The code
