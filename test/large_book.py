@@ -78,6 +78,8 @@ with open_tab() as tab, tempfile.TemporaryDirectory() as folder:
     tab.expect(f"{FIRST_ROW} == 'No. 3: 0 nuts shaded, 3 hints'", "the damaged game's row to go")
 
     saved = save(tab, Path(folder, "first"))
-    assert json.loads(saved.read_text()) == {"title": TITLE, "games": games}
+    # The given copy is one from before puzzles could be removed.
+    expected = {key: {**it, "is_removed": False} for key, it in games.items()}
+    assert json.loads(saved.read_text()) == {"title": TITLE, "games": expected}
     load(tab, saved)
     assert save(tab, Path(folder, "second")).read_text() == saved.read_text()

@@ -7,7 +7,8 @@ pub data Entry { key order: Order, is_finished: Bool, nuts: Int, hints: Size? }
 // A puzzle that's neither begun nor finished has none.
 pub fn entry_for(order: Order, game: SavedGame) -> Entry? {
   spec has_hint = game.hinted_on is not none or (game.hints is not none and game.hints != 0)
-  claim (result is not none) == (game.was_solved or game.sheet.has_marks() or has_hint)
+  claim (result is not none)
+    == (game.was_solved or game.sheet.has_marks() or (has_hint and not game.is_removed))
   claim if result is some(entry) {
     entry.order == order and entry.is_finished == game.was_solved and entry.hints == game.hints
   }

@@ -15,6 +15,10 @@ pub data SavedGame {
 
   // The marks that the last counted hint was asked with.
   hinted_on: Sheet? = none,
+
+  // Whether it was taken off the book after a hint, and hasn't been played since. Its count has to
+  // stay, and would otherwise give it a row.
+  is_removed: Bool = false,
 }
 
 SavedGame is Json
@@ -28,10 +32,27 @@ pub fn SavedGame.damaged(shape: Shape, was_solved: Bool) -> SavedGame {
   SavedGame { sheet: Sheet(shape), was_solved, hints: none }
 }
 
+// Even an unknown count may have had a hint added to it.
+fn SavedGame.has_hint(self) -> Bool {
+  @hinted_on is not none or (@hints is some(count) and count > 0)
+}
+
 pub fn SavedGame.is_begun(self) -> Bool {
-  // Even an unknown count may have had a hint added to it.
-  has_hint = @hinted_on is not none or (@hints is some(count) and count > 0)
-  not @was_solved and (has_hint or @sheet.has_marks())
+  not @was_solved and ((@has_hint() and not @is_removed) or @sheet.has_marks())
+}
+
+// Clears the marks and takes the game off the book, unless it's finished.
+pub fn SavedGame.remove(edit self, shape: Shape) {
+  claim not @is_begun()
+  claim if @was_solved { identical(self, old self) }
+  claim if not @was_solved { @sheet.has_shape(shape) and not @sheet.has_marks() }
+
+  // It's no way to lose a finish, or to make the next one unaided.
+  claim @was_solved == old @was_solved and @hints == old @hints and @hinted_on == old @hinted_on
+
+  if @was_solved { return }
+  @sheet = Sheet(shape)
+  @is_removed = @has_hint()
 }
 
 // Returns false if a hint that's asked for now is free.
@@ -39,13 +60,17 @@ pub fn SavedGame.count_hint(edit self) -> Bool {
   spec earlier = old self
   claim result
     == (not earlier.was_solved and (earlier.hinted_on != earlier.sheet or earlier.hints == 0))
-  claim if result { @hinted_on == @sheet } else { identical(self, earlier) }
+  claim if result { @hinted_on == @sheet }
+  claim if not result { identical(self, SavedGame { ..earlier, is_removed: false }) }
   claim if result and earlier.hints is some(count) and count < 1 << 56 { @hints == count + 1 }
   claim if earlier.hints is none { @hints is none }
   claim @sheet == earlier.sheet and @was_solved == earlier.was_solved
 
-  // Counted or free, a hint that comes before the first finish rules out an unaided one.
-  claim earlier.was_solved or @hints != 0
+  // Counted or free, a hint that comes before the first finish rules out an unaided one, and puts
+  // the game in the book.
+  claim earlier.was_solved or (@hints != 0 and @is_begun())
+
+  @is_removed = false
 
   // A copy that was edited by hand might name a last hint and yet count none.
   is_asked_again = @hinted_on == @sheet and @hints != 0
@@ -66,11 +91,15 @@ pub fn order_of(key: Str) -> Order? {
 
 // Makes up for hints that were counted, but never saved with the game.
 pub fn SavedGame.catch_up(edit self, tallied: Size) {
-  claim identical(self, SavedGame { ..old self, hints: @hints })
+  claim identical(self, SavedGame { ..old self, hints: @hints, is_removed: @is_removed })
+  claim @is_removed == (old @is_removed and @hints == old @hints)
   claim if @was_solved or old @hints is none { @hints == old @hints }
   claim if not @was_solved and old @hints is some(count) { @hints == max(count, tallied) }
 
-  if not @was_solved and @hints is some(count) { @hints = max(count, tallied) }
+  if not @was_solved and @hints is some(count) and count < tallied {
+    @hints = tallied
+    @is_removed = false
+  }
 }
 
 // What's saved may come from another version of the page, whose puzzles were different.
@@ -111,7 +140,7 @@ pub fn SavedGame.merged_with(self, copied: SavedGame) -> SavedGame {
     @hints is some(mine) and count >= mine and copied.hints is some(theirs) and count >= theirs
   }
 
-  SavedGame {
+  var merged = SavedGame {
     sheet: if @sheet.has_marks() { @sheet } else { copied.sheet },
     was_solved: @was_solved or copied.was_solved,
     hints: if (@hints, copied.hints) is (some(mine), some(theirs)) {
@@ -120,7 +149,14 @@ pub fn SavedGame.merged_with(self, copied: SavedGame) -> SavedGame {
       none
     },
     hinted_on: if @hinted_on is none { copied.hinted_on } else { @hinted_on },
+    is_removed: false,
   }
+
+  // A copy's hints don't bring back a row that I've removed, unless there are more of them.
+  has_more_hints = (@hints, copied.hints) is (some(mine), some(theirs)) and theirs > mine
+  brings_row = copied.is_begun() and (not @is_removed or copied.sheet.has_marks() or has_more_hints)
+  merged.is_removed = merged.is_begun() and not @is_begun() and not brings_row
+  merged
 }
 
 // Whether both games have to be checked before they're merged. Otherwise any damage is carried into

@@ -37,3 +37,47 @@ test "no other text is a key" {
   key = each("", "nibble", "pie-1", "nibble-0", "nibble-10000", "nibble-01", "nibble-+1")
   expect order_of(key) is none
 }
+
+// A game with a nut at B1, unless it's blank, that has had a hint unless its count is 0.
+fn played(hints: Size?, is_blank: Bool = false) -> SavedGame {
+  var sheet = Sheet(nibble)
+  if not is_blank { sheet.shade(at("B1"), :nut) }
+  SavedGame { sheet, was_solved: false, hints, hinted_on: if hints == 0 { none } else { sheet } }
+}
+
+fn removed(take game: SavedGame) -> SavedGame {
+  game.remove(nibble)
+  game
+}
+
+test "a removed game keeps its count, and even a free hint begins it again" {
+  hints: Size? = each(some(2), none)
+  var game = removed(played(hints, is_blank: true))
+  expect not game.is_begun() and game.hints == hints
+  expect not game.count_hint()
+  expect game.is_begun() and game.hints == hints
+}
+
+test "only a hint that's tallied after a removal undoes it" {
+  (tallied, is_back) = each((1, false), (2, false), (3, true))
+  var game = removed(played(2))
+  game.catch_up(tallied)
+  expect game.is_begun() == is_back
+}
+
+test "a copy brings back a removed game by its marks, or by more hints" {
+  (copied, is_back) = each(
+    (played(0), true),
+    (played(3, is_blank: true), true),
+    (played(2, is_blank: true), false),
+    (played(none, is_blank: true), false),
+    (removed(played(3)), false),
+  )
+  expect removed(played(2)).merged_with(copied).is_begun() == is_back
+}
+
+test "a game that's removed in a copy neither gives a row nor takes one" {
+  mine = each(played(0), played(1, is_blank: true), SavedGame.unplayed(nibble))
+  loaded = mine.merged_with(removed(played(2)))
+  expect loaded.is_begun() == mine.is_begun() and loaded.hints == 2
+}
