@@ -16,7 +16,7 @@ It's written in Stet, whose pages are experimental, and has only been tried in C
 - **There are four portions,** from Nibble to Feast, with 9,999 numbered puzzles in each. The arrows and the "Puzzle number" box go from one to another. The browser keeps your marks, and a puzzle's address opens the same puzzle for a friend.
 - **Each puzzle counts your hints,** up to its first finish. A hint counts when its question appears. "Show me" and the running syrup are free, and so is asking again with just the marks that you had at the last counted hint. Nothing lowers the count. The finished slip gives it, unless it's unknown, as it is for good if the game was damaged or saved before hints were counted.
 - **The order book** lists each portion's begun puzzles and then its finished ones, and a row opens its puzzle. A puzzle is finished once it has ever soaked, and until then it's begun if it has a mark or a counted hint. "Another helping" opens the next number that isn't finished.
-- **The cross beside a begun row** takes that puzzle off the book and clears its marks, once you've chosen "Clear". It's back when you mark it or take a hint there. The hints that it has had still count.
+- **The bin beside a begun row** takes that puzzle off the book and clears its marks, once you've chosen "Clear". It's back when you mark it or take a hint there. The hints that it has had still count.
 - **"Save a copy"** in the book downloads all your games, and **"Load a copy"** merges them into another browser's. A sheet with any mark stays as it is, and a blank one gets the copy's marks. A puzzle is finished if it's finished in either. Its count is the larger of the two, or unknown if either is.
 
 ## The rules that it keeps
@@ -114,7 +114,7 @@ These were chosen in building it:
 - A removed puzzle keeps its count, known or not, and a copy carries that, since nothing lowers a count. Its last counted hint is still free, and even that brings the row back.
 - A copy with no marks for a removed puzzle brings its row back only if it has a finish, or is begun with more hints than you've had here. A puzzle that was removed in the copy keeps any row that it has here.
 - If another tab finishes a puzzle while you're asked about removing it, "Clear" leaves it alone.
-- After a removal, the focus goes to the portion's next cross, or else its last, or else its heading.
+- After a removal, the focus goes to the portion's next bin, or else its last, or else its heading.
 - In the book, the arrows, Home and End go from row to row, and Page Up and Page Down from portion to portion. The present puzzle's row is bold, and an unaided finish has a star.
 
 ## The code

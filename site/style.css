@@ -174,15 +174,17 @@ dialog.book {
   font: 400 1rem var(--font-sans);
 }
 
+.chapters h3:focus-visible { outline: none; text-decoration: underline }
 .chapters h3 b { color: var(--foreground); font: 700 1.25rem var(--font-heading) }
 
 .chapters ul { margin: 0; padding: 0.25rem 0.25rem 0.5rem; list-style: none }
-.chapters li { margin: 0 0 0.375rem }
+.chapters li { display: flex; gap: 0.375rem; margin: 0 0 0.375rem }
+.chapters li .icon { flex: none; width: 2.6rem; height: 2.6rem; color: var(--muted-foreground) }
 
 /* A begun puzzle is a slip of baking paper, and a finished one has soaked gold. */
-.chapters button {
+.chapters .open {
   display: block;
-  width: 100%;
+  flex: 1;
   min-height: 2.6rem;
   padding: 0.5rem 0.75rem;
   border-radius: var(--radius);
@@ -194,7 +196,7 @@ dialog.book {
 .chapters .finished { background: var(--gold) }
 .chapters .unaided::after { content: "★" / ""; float: inline-end }
 .chapters button[aria-current="true"] { font-weight: 700 }
-.chapters button:hover { filter: brightness(1.08) }
+.chapters .open:hover { filter: brightness(1.08) }
 .chapters button:focus-visible { outline: 2px solid var(--foreground); outline-offset: 2px }
 
 @media (max-width: 56rem) {

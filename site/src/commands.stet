@@ -49,6 +49,22 @@ pub action ask_to_start_over() {
   }
 }
 
+pub fn ask_to_remove(order: Order) {
+  if await dialog.confirm(
+    "Take {order.name()} off the book and clear its marks?",
+    accept: "Clear",
+    decline: "Keep",
+    is_destructive: true,
+  ) {
+    if order == game.order {
+      hand.lift()
+      coach.dismiss()
+    }
+
+    game.remove(order)
+  }
+}
+
 pub fn serve(order: Order) {
   coach.dismiss()
   hand.move_to(none)

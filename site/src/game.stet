@@ -79,6 +79,9 @@ pub fn take_hint() -> Hint? {
     (asked, count) = (@order, game.hints)
     @tally.change(it => it.add_hint(asked, count))
     keep(game)
+  } else if @current.is_removed {
+    // Even a free hint puts the puzzle back in the book.
+    keep(game)
   }
 
   next
@@ -113,7 +116,7 @@ fn save(take changed: Sheet) {
   was_solved = @current.was_solved or is_answer(@clues, changed.nuts())
   @last_made = changed
   @is_stand_in = false
-  keep(SavedGame { ..@current, sheet: changed, was_solved })
+  keep(SavedGame { ..@current, sheet: changed, was_solved, is_removed: false })
 }
 
 fn keep(take game: SavedGame) {
@@ -126,6 +129,20 @@ fn keep(take game: SavedGame) {
     // The game that couldn't be read may have had any number of hints.
     @unsaved[key_of(@order)] = SavedGame { ..game, hints: none }
   }
+}
+
+// Takes a puzzle off the book and clears its marks. Another tab may have finished it since the
+// player chose it, and then it stays.
+pub fn remove(order: Order) {
+  if not @has_all_games or game_of(order).was_solved { return }
+  (key, baked) = (key_of(order), oven.clues_of(order))
+
+  // Unchecked, a damaged game would lose its bad mark, and its count would be known again.
+  var game = stored_game(order).checked(baked)
+  game.remove(baked.shape)
+  @games.set(key, game)
+  if edit @unsaved.get(key) is some(played) { played.remove(baked.shape) }
+  if order == @order { @history.clear() }
 }
 
 // Merges a copy's games into these, all at once. Returns false, and does nothing, if it might

@@ -8,7 +8,7 @@ import ./commands
 import ./copies { CopyButtons }
 import ./game
 import ./oven
-import ./pantry { SavedGame }
+import ./pantry { SavedGame, key_of }
 
 pub var is_open = false
 
@@ -36,6 +36,13 @@ view OrderBook() {
     }
   }
 
+  action remove(order: Order) {
+    skip if running
+
+    await commands.ask_to_remove(order)
+    Window.focus(control_near(order, chapter(@entries, order.portion)))
+  }
+
   <dialog.Dialog
     class="book"
     aria-label="Your games"
@@ -56,21 +63,21 @@ view OrderBook() {
     <CopyButtons/>
     <div class="chapters">
       for portion in Portion.all {
-        <Chapter portion={portion} listed={chapter(@entries, portion)}/>
+        <Chapter portion={portion} listed={chapter(@entries, portion)} on.remove={remove(value)}/>
       }
     </div>
   </dialog.Dialog>
 }
 
-view Chapter(portion: Portion, listed: List<Entry>) {
+view Chapter(portion: Portion, listed: List<Entry>, on.remove: Order) {
   <section>
-    <h3><b>"{portion.label}:"</b>" {totals(listed)}"</h3>
+    <h3 id="chapter-{portion.name}" tabindex="-1"><b>"{portion.label}:"</b>" {totals(listed)}"</h3>
     if not listed.is_empty() {
       <ul>
         for entry in listed {
           <li>
             <button
-              class="plain"
+              class="plain open"
               class.finished={entry.is_finished}
               class.unaided={entry.is_finished and entry.hints == 0}
               aria-current={entry.order == game.order}
@@ -78,6 +85,17 @@ view Chapter(portion: Portion, listed: List<Entry>) {
             >
               "No. {entry.order.number}: {entry.words()}"
             </button>
+            if not entry.is_finished {
+              <button
+                id="remove-{key_of(entry.order)}"
+                class="ghost icon"
+                aria-label="Remove {entry.order.name()}"
+                disabled={not game.has_all_games}
+                on.click={on.remove(entry.order)}
+              >
+                <Icon name={icons.trash_2}/>
+              </button>
+            }
           </li>
         }
       </ul>
@@ -96,13 +114,24 @@ fn choose(order: Order) {
   if order != game.order { commands.serve(order) }
 }
 
+// The id of the button that removes this puzzle, or of what's nearest to it if that has gone.
+fn control_near(order: Order, listed: [Entry]) -> Text {
+  removable = listed.filter(entry => not entry.is_finished and game.has_all_games)
+  match removable.first_where(entry => entry.order.number >= order.number) else removable.last() {
+    some(entry) => "remove-{key_of(entry.order)}"
+    none => "chapter-{order.portion.name}"
+  }
+}
+
 // Tab alone could take thousands of presses to reach the Feasts.
 fn move_focus(event: KeyEvent) {
   move = list_keys.move_for(event.key, :column) else return
   selector = match move {
-    :next_page => ".chapters section:focus-within ~ section li:first-child button"
-    :previous_page => ".chapters section:has(~ section:focus-within) li:first-child button"
-    else => ".chapters button"
+    :next_page => ".chapters section:focus-within ~ section li:first-child .open"
+    :previous_page => ".chapters section:has(~ section:focus-within) li:first-child .open"
+
+    // The focused button stands for its row, even if it's the one that removes it.
+    else => ".chapters li:not(:focus-within) .open, .chapters li :focus"
   }
 
   rows = Window.find(selector, "")

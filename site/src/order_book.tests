@@ -154,6 +154,13 @@ test "the arrows go from row to row, and the page keys from portion to portion" 
     ("end", "No. 7: 0 nuts shaded, 1 hint"),
     ("pageup", "No. 1: 1 nut shaded"),
     ("up", "No. 1: 1 nut shaded"),
+    ("tab", "Remove Nibble no. 1"),
+    ("down", "No. 2: 1 nut shaded"),
+    ("tab", "Remove Nibble no. 2"),
+    ("pagedown", "No. 7: 0 nuts shaded, 1 hint"),
+    ("tab", "Remove Feast no. 7"),
+    ("pageup", "No. 1: 1 nut shaded"),
+    ("tab", "Remove Nibble no. 1"),
     ("tab", "No. 2: 1 nut shaded"),
   ] {
     tab.press(key)
@@ -179,7 +186,9 @@ test "the book fits a phone" {
     tab.store_file("games/nibble-{number}", saved_text("", was_solved: true).bytes)
   }
 
+  tab.store_file("games/nibble-9979", saved_text("", hints: 1000).bytes)
   tab.click("Order book")
+  expect tab.is_visible("Remove Nibble no. 9979")
   box = tab.bounding_box(css(".book"))
   expect 0.0 <= box.x <= 390.0 - box.width and 0.0 <= box.y <= 600.0 - box.height
   expect not tab.overflows_horizontally(css("html, .book, .book *"))

@@ -47,6 +47,11 @@ pub fn book_rows(tab: BrowserTab) -> List<Text> {
   rows
 }
 
+// Opens the book, takes a puzzle such as "Feast no. 7" off it, and closes it.
+pub fn remove(tab: BrowserTab, name: Str) {
+  for label in ["Order book", "Remove {name}", "Clear", "Close"] { tab.click(label) }
+}
+
 // The canvas's color near the middle of a cell. The offsets are in cells.
 pub fn color_in(tab: BrowserTab, name: Str, across: F64 = 0.0, down: F64 = 0.0) -> TestColor {
   (canvas, box) = (tab.bounding_box(css(".board canvas")), tab.bounding_box(cell(name)))
