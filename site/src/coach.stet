@@ -9,12 +9,13 @@ data Advice { hint: Hint, sheet: Sheet, is_answered: Bool }
 
 var latest: Advice? = none
 
-// Advice only holds for the sheet that it was given on, so it goes as soon as that changes.
-live advice = if @latest?.sheet == game.sheet { @latest } else { none }
+// Advice only holds for the sheet that it was given on, so it goes as soon as that changes, or
+// the puzzle is taken off the book.
+live advice = if @latest?.sheet == game.sheet and not game.current.is_removed { @latest } else { none }
 
 // Otherwise it would come back unasked, if the marks returned to what they were.
 task forget_stale_advice {
-  restart on game.sheet
+  restart on game.sheet, game.current.is_removed
 
   @latest = @advice
 }

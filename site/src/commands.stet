@@ -56,11 +56,7 @@ pub fn ask_to_remove(order: Order) {
     decline: "Keep",
     is_destructive: true,
   ) {
-    if order == game.order {
-      hand.lift()
-      coach.dismiss()
-    }
-
+    if order == game.order { hand.lift() }
     game.remove(order)
   }
 }

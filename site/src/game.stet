@@ -43,6 +43,7 @@ pub live can_save = not @is_unreadable and not @unsaved.has(key_of(@order))
 
 pub live sheet = @current.sheet
 pub live has_marks = @sheet.has_marks()
+live is_begun = @current.is_begun()
 pub live tracing = Tracing(@clues.spoonfuls, @sheet.nuts())
 pub live is_solved = is_answer(@clues, @sheet.nuts())
 
@@ -52,6 +53,14 @@ pub live solved_count = @unsaved.count((_, game) => game.was_solved)
 pub live shows_syrup = @habits.value.shows_syrup
 
 task note_first_order { note_order() }
+
+// Another tab's removal ends Undo even if the sheet was blank already. A copy may also mark a game
+// as removed, but never one that was begun.
+task drop_history_on_removal {
+  restart on @is_begun
+
+  if @current.is_removed { @history.clear() }
+}
 
 pub fn open(chosen: Order) {
   @order = chosen

@@ -158,3 +158,61 @@ test "the focus goes to the next puzzle that can be removed, the last one, or th
   tab.press("down")
   expect tab.is_focused("No. 5: finished")
 }
+
+test "a removal reaches another tab, and leaves this one's puzzle alone" {
+  set_time_limit(120s)
+  first = open_game("/?portion=feast&number=7")
+  click_cells(first, "B1")
+  second = open_game("/?portion=nibble&number=1")
+  click_cells(second, "D1")
+  remove(second, "Feast no. 7")
+  expect is_blank(first) and has_no_history(first)
+  expect book_rows(first) == ["No. 1: 1 nut shaded"]
+  second.click("Undo")
+  expect is_blank(second)
+}
+
+test "removing another puzzle keeps the hint that's showing" {
+  set_time_limit(120s)
+  tab = open_game()
+  tab.store_file("games/nibble-2", saved_text("B1").bytes)
+  press_h(tab, 1)
+  remove(tab, "Nibble no. 2")
+  expect tab.is_visible("Show me") and book_rows(tab) == ["No. 1: 0 nuts shaded, 1 hint"]
+}
+
+test "another tab's hint and Undo end, even if its sheet was blank already" {
+  set_time_limit(120s)
+  (player, remover) = (open_game(), open_game())
+  click_cells(player, "B1 B1")
+  press_h(player, 1)
+  expect player.is_visible("Show me") and player.is_enabled("Undo")
+  remove(remover, "Nibble no. 1")
+  expect player.is_visible("Hint") and has_no_history(player)
+  press_h(remover, 1)
+  expect player.is_visible("Hint") and book_rows(player) == ["No. 1: 0 nuts shaded, 1 hint"]
+}
+
+test "another tab may finish the puzzle, or remove it, while the question shows" {
+  set_time_limit(120s)
+  (is_finished, answer) = (each(true, false), each("Clear", "Keep"))
+  (asker, other) = (open_game(), open_game())
+  click_cells(asker, "D1")
+  for name in ["Order book", "Remove Nibble no. 1"] { asker.click(name) }
+  if is_finished { click_cells(other, "C2 D3") } else { remove(other, "Nibble no. 1") }
+  asker.click(answer)
+  expect asker.is_focused(css("#chapter-nibble")) and is_blank(other) == not is_finished
+  expect book_rows(other).join("") == if is_finished { "No. 1: finished unaided" } else { "" }
+}
+
+// D2 is a sample.
+test "a game that's damaged while the question shows doesn't get a known count" {
+  set_time_limit(120s)
+  tab = open_game("/?portion=nibble&number=2")
+  tab.store_file("games/nibble-1", saved_text("B1", hints: 0).bytes)
+  for name in ["Order book", "Remove Nibble no. 1"] { tab.click(name) }
+  tab.store_file("games/nibble-1", saved_text("D2", hints: 0).bytes)
+  for name in ["Clear", "Close", "Previous puzzle"] { tab.click(name) }
+  click_cells(tab, "D1 C2 D3")
+  expect verdict(tab) == "Finished."
+}
