@@ -1,6 +1,7 @@
 #!/usr/bin/env python3
-"""With 2,000 games, the book opens within a second, and a copy carries them all. The workers and
-the clock are real here. For more games, pass how many there should be in each portion."""
+"""With 2,000 games, the book opens within a second, a copy carries them all, and removing one
+changes no other. The workers and the clock are real here. For more games, pass how many there
+should be in each portion."""
 import json
 import sys
 import tempfile
@@ -83,3 +84,13 @@ with open_tab() as tab, tempfile.TemporaryDirectory() as folder:
     assert json.loads(saved.read_text()) == {"title": TITLE, "games": expected}
     load(tab, saved)
     assert save(tab, Path(folder, "second")).read_text() == saved.read_text()
+
+    tab.click("Remove Nibble no. 3")
+    tab.expect("document.activeElement.innerText == 'Keep'", "a question")
+    start = time.monotonic()
+    tab.click("Clear")
+    tab.expect("document.activeElement.ariaLabel == 'Remove Nibble no. 5'", "the focus to move on")
+    print(f"a puzzle was removed in {time.monotonic() - start:.1f} s")
+    removed = expected["nibble-3"]
+    removed.update(sheet={"marks": [[{"shade": "blank"}] * 6] * 3}, is_removed=True)
+    assert json.loads(save(tab, Path(folder, "third")).read_text())["games"] == expected

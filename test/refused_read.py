@@ -1,10 +1,11 @@
 #!/usr/bin/env python3
 """If the browser won't read the saved games, the player is told and can play on, and nothing that
-they do replaces one. Their hints still count."""
+they do replaces or removes one. Their hints still count."""
 from support.chromium import open_tab
 
 NIBBLE = "/?portion=nibble&number=1"
 WARNING = "Your saved games couldn't be read"
+REMOVE = "document.querySelector('[aria-label=\"Remove Nibble no. 1\"]')"
 
 # The browser keeps the saved games in IndexedDB.
 REFUSE = """
@@ -25,6 +26,9 @@ def expect_nuts(tab, names):
 
 def play_in_every_way(tab):
     tab.shade("C2")
+    tab.click("Order book")
+    tab.expect(f"{REMOVE}?.disabled", "a row that can't be removed")
+    tab.click("Close")
     tab.click("Start over")
     tab.expect(says("Clear all your marks?"), "a question")
     for name, nuts in [("Clear", ""), ("Undo", "C2"), ("Redo", "")]:

@@ -2,7 +2,8 @@ import test_tabs { BrowserTab, css }
 import ./bakery { Order }
 import ./fixtures { saved_text }
 import ./playing {
-  book_lines, book_rows, cell, click_cells, headline, open_game, press_h, start_over, verdict,
+  book_lines, book_rows, cell, click_cells, headline, open_game, press_h, remove, start_over,
+  verdict,
 }
 
 with test_tabs
@@ -170,4 +171,31 @@ test "the last counted hint is still free in the browser that a copy goes to" {
   expect load(tab, saved_copy(home).bytes) == loaded
   press_h(tab, 1)
   expect book_rows(tab) == ["No. 1: 0 nuts shaded, 1 hint"]
+}
+
+test "a copy from after a removal gives no row, and one from before brings it back" {
+  set_time_limit(120s)
+  home = open_game("/?portion=feast&number=7", browser: "home")
+  click_cells(home, "B1 D2")
+  before = saved_copy(home)
+  remove(home, "Feast no. 7")
+  tab = open_game()
+  expect load(tab, saved_copy(home).bytes) == loaded and book_rows(tab).is_empty()
+  expect load(home, before.bytes) == loaded and book_rows(home) == ["No. 7: 2 nuts shaded"]
+  expect home.is_visible("B1, nut") and home.is_visible("D2, nut")
+}
+
+test "a removed puzzle's hints travel without a row, and don't end Undo there" {
+  set_time_limit(120s)
+  (home, tab) = (open_game("/", browser: "home"), open_game())
+  press_h(home, 1)
+  before = saved_copy(home)
+  remove(home, "Nibble no. 1")
+  expect load(home, before.bytes) == loaded and book_rows(home).is_empty()
+
+  click_cells(tab, "B1 B1")
+  expect load(tab, saved_copy(home).bytes) == loaded and book_rows(tab).is_empty()
+  expect tab.is_enabled("Undo")
+  click_cells(tab, "D1 C2 D3")
+  expect verdict(tab) == "Finished with 1 hint."
 }
