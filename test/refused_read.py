@@ -4,6 +4,7 @@ they do replaces or removes one. Their hints still count."""
 from support.chromium import open_tab
 
 NIBBLE = "/?portion=nibble&number=1"
+SECOND_NIBBLE = "/?portion=nibble&number=2"
 WARNING = "Your saved games couldn't be read"
 REMOVE = "document.querySelector('[aria-label=\"Remove Nibble no. 1\"]')"
 
@@ -84,3 +85,24 @@ with open_tab() as tab:
     for name in ["B1, nut", "C2", "D3"]:
         tab.click(name)
     tab.expect(says("Finished with 2 hints."), "the hint of each refused visit to count")
+
+    # Another tab's save has the games read after all, and then a removal has to last.
+    tab.visit(SECOND_NIBBLE)
+    tab.shade("B1")
+    tab.wait_for_saves()
+    tab.visit(SECOND_NIBBLE, REFUSE)
+    tab.shade("C2")
+    tab.run("isRefusing = false")
+    with tab.in_another_tab():
+        tab.visit("/?portion=feast&number=7")
+        tab.shade("B1")
+        tab.wait_for_saves()
+    tab.expect(says("1 finished in all"), "the games to be read")
+    for name in ["Order book", "Remove Nibble no. 2", "Clear"]:
+        tab.click(name)
+    for _ in range(2):
+        tab.expect(says("Nibble: 1 finished (0 unaided), 0 begun"), "the row to go")
+        expect_nuts(tab, "")
+        tab.wait_for_saves()
+        tab.visit(SECOND_NIBBLE)
+        tab.click("Order book")

@@ -24,10 +24,22 @@ class Tab:
 
     def __init__(self, requests, replies, site):
         self.requests, self.replies, self.site = requests, replies, site
-        self.unread, self.last_id, self.session = b"", 0, {}
+        self.unread, self.last_id = b"", 0
+        self.attach_to_new_tab()
+
+    def attach_to_new_tab(self):
+        self.session = {}
         target = self.call("Target.createTarget", url="about:blank")
         self.session = self.call("Target.attachToTarget", flatten=True, **target)
         self.call("Page.enable")
+
+    @contextlib.contextmanager
+    def in_another_tab(self):
+        first = self.session
+        self.attach_to_new_tab()
+        yield
+        self.session = first
+        self.call("Page.bringToFront")
 
     def call(self, method, **params):
         self.last_id += 1
