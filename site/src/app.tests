@@ -25,7 +25,12 @@ test "the rules show an example, and keys don't reach the slab behind them" {
 test "the rules explain the count and the book" {
   tab = open_game()
   tab.click("How to play")
-  for words in ["counts your hints", "The order book lists", "Load a copy"] {
+  for words in [
+    "counts your hints",
+    "The order book lists",
+    "To remove a begun puzzle",
+    "Load a copy",
+  ] {
     expect tab.has_text(css(".help"), words)
   }
 }

@@ -37,7 +37,7 @@ view Help(on.close) {
         "The arrows move, Space uses the tool, and digits pencil an amount. A right click crosses off pastry."
       </p>
       <p>
-        "In the order book, the arrows go from row to row, and Page Up and Page Down from portion to portion."
+        "In the order book, the arrows go from row to row, and Page Up and Page Down from portion to portion. Tab goes from a begun row to its bin."
       </p>
       <shortcuts.Sheet commands={commands.commands}/>
     </details>
@@ -77,6 +77,9 @@ view Bookkeeping() {
     </li>
     <li>
       "The order book lists the puzzles that you've begun or finished. Choose a row to open one. “Another helping” serves the next that you haven't finished."
+    </li>
+    <li>
+      "To remove a begun puzzle from the book, press the bin button beside its row. That clears its marks, but its hints still count. It's back once you mark it or take a hint there."
     </li>
     <li>
       "“Save a copy” in the book puts all your games in one file, and “Load a copy” merges it into another browser's. A sheet that has any mark stays as it is. Every finish is kept, with the larger count of hints."
