@@ -14,6 +14,13 @@ import ./toolbox { HistoryButtons, Toolbox }
 // Nothing on the page can start over unless the player has just agreed to it.
 claim before game.start_over() { dialog.confirm(accept: "Clear") returned true }
 
+// Nor can it remove a puzzle, unless the player has just agreed to remove that very one.
+claim before game.remove(order) {
+  any dialog.confirm(title: question, accept: answer) returned true {
+    answer == "Clear" and question == "Take {order.name()} off the book and clear its marks?"
+  }
+}
+
 view Page() {
   <main class="dark" on.keydown={if not order_book.is_open { commands.press(event) }}>
     <header>

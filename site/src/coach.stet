@@ -11,7 +11,11 @@ var latest: Advice? = none
 
 // Advice only holds for the sheet that it was given on, so it goes as soon as that changes, or
 // the puzzle is taken off the book.
-live advice = if @latest?.sheet == game.sheet and not game.current.is_removed { @latest } else { none }
+live advice = if @latest?.sheet == game.sheet and not game.current.is_removed {
+  @latest
+} else {
+  none
+}
 
 // Otherwise it would come back unasked, if the marks returned to what they were.
 task forget_stale_advice {

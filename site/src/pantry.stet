@@ -140,6 +140,13 @@ pub fn SavedGame.merged_with(self, copied: SavedGame) -> SavedGame {
     @hints is some(mine) and count >= mine and copied.hints is some(theirs) and count >= theirs
   }
 
+  // A copy gives no row that it hasn't got. Its marks always do, unless the game is finished.
+  claim if result.is_begun() { @is_begun() or copied.is_begun() }
+  claim if copied.sheet.has_marks() { result.is_begun() or result.was_solved }
+
+  // Nor does its removal reach a game that's begun here, and with no removal there's none after.
+  claim if result.is_removed { not @is_begun() and (@is_removed or copied.is_removed) }
+
   var merged = SavedGame {
     sheet: if @sheet.has_marks() { @sheet } else { copied.sheet },
     was_solved: @was_solved or copied.was_solved,
