@@ -15,7 +15,7 @@ It's written in Stet, whose pages are experimental, and has only been tried in C
 - **A hint** follows the syrup backward and asks a question. "Show me" gives the reason below the question, and marks the answer. If one of your marks is wrong, the hint is about that first.
 - **There are four portions,** from Nibble to Feast, with 9,999 numbered puzzles in each. The arrows and the "Puzzle number" box go from one to another. The browser keeps your marks, and a puzzle's address opens the same puzzle for a friend.
 - **Each puzzle counts your hints,** up to its first finish. A hint counts when its question appears. "Show me" and the running syrup are free, and so is asking again with just the marks that you had at the last counted hint. Nothing lowers the count. The finished slip gives it, unless it's unknown, as it is for good if the game was damaged or saved before hints were counted.
-- **The order book** lists each portion's begun puzzles and then its finished ones, and a row opens its puzzle. A puzzle is finished once it has ever soaked, and until then it's begun if it has a mark or a counted hint. "Another helping" opens the next number that isn't finished.
+- **The order book** lists each portion's begun puzzles and then its finished ones, and a row opens its puzzle. A puzzle is finished once it has ever soaked, and until then it's begun if it has a mark or a counted hint, unless you've removed it since. "Another helping" opens the next number that isn't finished.
 - **The bin beside a begun row** takes that puzzle off the book and clears its marks, once you've chosen "Clear". It's back when you mark it or take a hint there. The hints that it has had still count.
 - **"Save a copy"** in the book downloads all your games, and **"Load a copy"** merges them into another browser's. A sheet with any mark stays as it is, and a blank one gets the copy's marks. A puzzle is finished if it's finished in either. Its count is the larger of the two, or unknown if either is.
 
@@ -42,20 +42,23 @@ Proved about play:
 - Whatever you shade, the guess's puddles and its stuck drops total exactly what was poured, and there's one stuck drop for each nut that gets an odd amount. That the report gives this count is only tested.
 - A typed number is accepted exactly when it's digits alone, with a value from 1 to 9999, once spaces are trimmed from its ends. It's read as that value. That the box then opens the puzzle is only tested.
 - The page never starts over unless you've just chosen "Clear". That it does so then, and what the keys do while it asks, are only tested.
+- The page never removes a puzzle unless you've just chosen "Clear" to the question that names it. That it does so then, and changes no other puzzle, are only tested.
 - A saved sheet is judged fit to load exactly when it's the puzzle's size and has no mark on a sample. Saving and loading it are only tested.
 - If any mark is wrong, the next hint points to a wrong one, and names its kind of mistake. No hint calls a right one wrong. "Show me" takes back just that shade or that amount.
 - Any other hint is true of every slab that fits the clues and your marks, in what it finds and in the amounts that it reasons from. "Show me" adds no wrong mark, and changes nothing but what the hint found. That it marks all of that is only tested, as are the hint's words, and that there's always another hint.
 - The numeral that's painted for a spoon, a puddle, a sample, a penciled cell or a soaked one is the amount that the painter was given for it. What it's given, and where the numeral lands, are only tested for a few.
 - A red figure under a puddle is the amount that the painter was given for the guess in that column, and one on a sample is the guess's amount at a sample. Neither is ever an amount that matches. That they appear, and at the right sample, is only tested.
 
-Proved about the count, the book and copies, for one puzzle's game at a time:
+Proved about the count, the book, removals and copies, for one puzzle's game at a time:
 
-- A hint counts exactly when the puzzle was never finished, and its count is 0 or the marks aren't those of the last counted hint. It adds one, and an unknown count stays unknown. After any hint that comes before the first finish, the count isn't 0. That the page counts each hint that it shows, and that nothing else lowers the count, are only tested.
-- A game has a row exactly when it's finished, or has a mark or a counted hint. A portion lists each of its rows once, begun and then finished, in order of number. Finding the games, and the rows' words and totals, are only tested.
+- A hint counts exactly when the puzzle was never finished, and its count is 0 or the marks aren't those of the last counted hint. It adds one, and an unknown count stays unknown. After any hint that comes before the first finish, the count isn't 0 and the game has a row. That the page counts each hint that it shows, and that nothing else lowers the count, are only tested.
+- A game has a row exactly when it's finished, or has a mark, or has a counted hint and isn't removed. A portion lists each of its rows once, begun and then finished, in order of number. Finding the games, and the rows' words and totals, are only tested.
+- Removing an unfinished game leaves it a blank sheet, no row and the same count. A finished one stays as it is. That the page saves this, and that a mark ends the removal for good, are only tested.
 - Given which puzzles are finished, "Another helping" is the nearest one ahead in the portion that isn't, or else the next.
 - A merge keeps your sheet if it has any mark, and otherwise takes the copy's. It keeps either's finish, and the larger count, which is unknown if either is. It changes no mark that you could see, and merging again changes nothing, even if either sheet is damaged. Reading the file, and merging and saving each of its games, are only tested.
+- A merge makes a game begun only if it's begun here or in the copy. It never removes one that's begun here, and a copy's marks always give a row. Whether a copy's hints bring back a removed one is only tested.
 
-The proofs are about calls that return, and don't rule out a panic or an endless loop. Apart from the one about "Clear", they stop short of the page's handlers and views.
+The proofs are about calls that return, and don't rule out a panic or an endless loop. Apart from the two about "Clear", they stop short of the page's handlers and views.
 
 Only tested:
 
@@ -64,7 +67,7 @@ Only tested:
 - The words of every kind of hint, with their figures.
 - The page passes your marks to those rules, and its controls, words, notices, Undo and saving work, in one tab or several.
 - A game that the browser wouldn't read is never saved over, and the picture comes back if the browser wipes its canvases. The scripts in test/ cause both faults in Chromium.
-- The book's keys, its fit at 390 pixels, and that a copy that's cut short anywhere is refused. A script in test/ saves and loads 2,000 games, and times the book's opening.
+- The book's keys and focus, its fit at 390 pixels, and that a copy that's cut short anywhere is refused. A script in test/ saves and loads 2,000 games, times the book's opening, and removes one.
 - The picture. Tests read back pixels of the nuts, samples, streams, ticks and gold in every portion, and of the puddles, hint trails, red figures and a few numerals in a Nibble.
 - The lettering at 390 pixels. A script in test/ measures every text that's painted, on a crowded sheet and a soaked one of each portion, in the fonts of the machine that runs it.
 
@@ -113,9 +116,10 @@ These were chosen in building it:
 - A copy carries the marks of the last counted hint, so asking again with those is free there too, unless that browser has a last hint of its own.
 - A removed puzzle keeps its count, known or not, and a copy carries that, since nothing lowers a count. Its last counted hint is still free, and even that brings the row back.
 - A copy with no marks for a removed puzzle brings its row back only if it has a finish, or is begun with more hints than you've had here. A puzzle that was removed in the copy keeps any row that it has here.
+- If the saved games are read after all, removing a puzzle clears both the marks that you've made meanwhile and its saved ones.
 - If another tab finishes a puzzle while you're asked about removing it, "Clear" leaves it alone.
 - After a removal, the focus goes to the portion's next bin, or else its last, or else its heading.
-- In the book, the arrows, Home and End go from row to row, and Page Up and Page Down from portion to portion. The present puzzle's row is bold, and an unaided finish has a star.
+- In the book, the arrows, Home and End go from row to row, and Page Up and Page Down from portion to portion. Tab stops at each bin too. The present puzzle's row is bold, and an unaided finish has a star.
 
 ## The code
 
