@@ -31,8 +31,8 @@ Proved, for every slab that the code can make:
 Proved about every puzzle:
 
 - It has just one answer. A sheet wins exactly when its shaded cells are the hidden nuts.
-- Each step of the solver is true of every slab that fits the clues, so it never guesses.
-- The solver finishes, if the generator dropped even one sample. A puzzle with all its pastry sampled is left to the run over every puzzle, below.
+- The solver, whose steps are the hints, never guesses. Each step is true of every slab that fits the clues.
+- The solver finds every nut. The proof leaves out any puzzle whose pastry is all sampled, but the run over every puzzle, below, covers them all.
 
 Proved about play:
 
@@ -41,24 +41,30 @@ Proved about play:
 - Shading, penciling and erasing change just the one cell. Shading keeps its penciled amount, and penciling keeps its shade.
 - Whatever you shade, the guess's puddles and its stuck drops total exactly what was poured, and there's one stuck drop for each nut that gets an odd amount. That the report gives this count is only tested.
 - A typed number is accepted exactly when it's digits alone, with a value from 1 to 9999, once spaces are trimmed from its ends. It's read as that value. That the box then opens the puzzle is only tested.
-- The page never starts over unless you've just chosen "Clear". That it does so then, and what the keys do while it asks, are only tested.
-- The page never removes a puzzle unless you've just chosen "Clear" to the question that names it. That it does so then, and changes no other puzzle, are only tested.
+- Starting over and removing a puzzle both wait until you choose "Clear", and a removal's question names that puzzle. That they then clear it, that they change no other puzzle, and that nothing else wipes a sheet, are only tested.
 - A saved sheet is judged fit to load exactly when it's the puzzle's size and has no mark on a sample. Saving and loading it are only tested.
 - If any mark is wrong, the next hint points to a wrong one, and names its kind of mistake. No hint calls a right one wrong. "Show me" takes back just that shade or that amount.
-- Any other hint is true of every slab that fits the clues and your marks, in what it finds and in the amounts that it reasons from. "Show me" adds no wrong mark, and changes nothing but what the hint found. That it marks all of that is only tested, as are the hint's words, and that there's always another hint.
-- The numeral that's painted for a spoon, a puddle, a sample, a penciled cell or a soaked one is the amount that the painter was given for it. What it's given, and where the numeral lands, are only tested for a few.
-- A red figure under a puddle is the amount that the painter was given for the guess in that column, and one on a sample is the guess's amount at a sample. Neither is ever an amount that matches. That they appear, and at the right sample, is only tested.
+- Any other hint follows from the clues and your marks, and the amounts that it reasons from are right. "Show me" adds no wrong mark, and changes only what the hint found. That it marks all that was found is only tested, as are the hint's words, and that there's always another hint.
+
+Proved about the picture:
+
+- The numeral for a spoon, a puddle, a sample, a penciled cell or a soaked one is the amount that the drawing code was given for it.
+- A red figure is your guess's amount at a puddle or a sample that it doesn't match.
+
+That the drawing code is given the right amounts, and that each figure shows up in the right place, are only tested, for a few.
 
 Proved about the count, the book, removals and copies, for one puzzle's game at a time:
 
-- A hint counts exactly when the puzzle was never finished, and its count is 0 or the marks aren't those of the last counted hint. It adds one, and an unknown count stays unknown. After any hint that comes before the first finish, the count isn't 0 and the game has a row. That the page counts each hint that it shows, and that nothing else lowers the count, are only tested.
+- Until the first finish, each hint adds one to the count, unless you ask again with the marks of the last counted hint. An unknown count stays unknown. After any hint before that finish, the count isn't 0 and the game has a row. That the page counts each hint that it shows, and that nothing else lowers the count, are only tested.
 - A game has a row exactly when it's finished, or has a mark, or has a counted hint and isn't removed. A portion lists each of its rows once, begun and then finished, in order of number. Finding the games, and the rows' words and totals, are only tested.
-- Removing an unfinished game leaves it a blank sheet, no row and the same count. A finished one stays as it is. That the page saves this, and that a mark ends the removal for good, are only tested.
-- Given which puzzles are finished, "Another helping" is the nearest one ahead in the portion that isn't, or else the next.
-- A merge keeps your sheet if it has any mark, and otherwise takes the copy's. It keeps either's finish, and the larger count, which is unknown if either is. It changes no mark that you could see, and merging again changes nothing, even if either sheet is damaged. Reading the file, and merging and saving each of its games, are only tested.
-- A merge makes a game begun only if it's begun here or in the copy. It never removes one that's begun here, and a copy's marks always give a row. Whether a copy's hints bring back a removed one is only tested.
+- Removing an unfinished game leaves it a blank sheet, no row and the same count. A finished one stays as it is. That its hints give it a row again once you've marked it, even if you undo the mark, is only tested.
+- "Another helping" is the portion's next unfinished puzzle, or just the next if all are finished. Finding which are finished is only tested.
+- Loading a copy keeps your sheet if it has any mark, and otherwise takes the copy's. It keeps a finish from either side, and the larger count, which is unknown if either is. Even if a sheet is damaged, it changes no mark that you could see, and loading it again changes nothing.
+- After a load, a game is begun only if it was begun here or in the copy. It has a row if either side has marks on an undamaged sheet. A row with only hints should stay too, but that isn't proved, and REVIEWS.md has a case where it goes. Whether a copy's hints bring back a removed row is only tested.
 
-The proofs are about calls that return, and don't rule out a panic or an endless loop. Apart from the two about "Clear", they stop short of the page's handlers and views.
+Storing the games, writing and reading a copy's file, and play while the browser won't read the saved games, are only tested. REVIEWS.md lists bugs there.
+
+The proofs don't rule out a panic or an endless loop. Apart from the wait for "Clear", they don't cover the page's buttons and keys, or the words that it shows.
 
 Only tested:
 
@@ -66,6 +72,7 @@ Only tested:
 - A puzzle has a nut in every layer, can be baked without a panic, and can be finished by hints alone. The gate tries 40 of each portion, where a separate search also counts the answers, and follows the hints from a scribbled sheet in eight.
 - The words of every kind of hint, with their figures.
 - The page passes your marks to those rules, and its controls, words, notices, Undo and saving work, in one tab or several.
+- No key marks the slab or takes a hint while you're asked about clearing it.
 - A game that the browser wouldn't read is never saved over, and the picture comes back if the browser wipes its canvases. The scripts in test/ cause both faults in Chromium.
 - The book's keys and focus, its fit at 390 pixels, and that a copy that's cut short anywhere is refused. A script in test/ saves and loads 2,000 games, times the book's opening, and removes one.
 - The picture. Tests read back pixels of the nuts, samples, streams, ticks and gold in every portion, and of the puddles, hint trails, red figures and a few numerals in a Nibble.
