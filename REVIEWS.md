@@ -1,5 +1,43 @@
 # Reviews
 
+## 2027-01-08, second review, at ab154e5
+
+One bug, which needs two tabs but no fault of the browser. The five in the review below are still open, since no code has changed.
+
+### What I tried
+
+In the released page, in Chromium, where the first review didn't look:
+
+- Marks and hints in one tab while another loads a copy of 100 to 10,000 games.
+- Games from two earlier versions of the page, with those versions' tabs still open. Also a crashed tab, site data cleared in the middle of a game, and the book while offline.
+- Enter and Space held on buttons, and double clicks and taps on the book's rows.
+- Windows from 320 by 200 pixels up, a high-contrast theme, and the lettering of 70 random crowded sheets at 390 pixels.
+- Memory and frame rate, after 600 changes of puzzle and after 60 openings of a book of 2,000 games.
+
+slow/every_puzzle.stet finds no problem in any of the 39,996 puzzles.
+
+### The bug
+
+1. **Playing in one tab while another loads a copy can lose a mark, a finish or a count, with no warning.**
+   - Input: in a fresh browser, open Nibble no. 1 in one tab, and the book in a second. In the second, load a copy that has Nibble no. 1 as below, and 2,000 other games. In the first, act after the delay below, counted from choosing the file. Let both tabs save, and reload.
+   - Right: the same as if the two had happened one after the other, in either order. README.md says that "Loading a copy never takes away or changes a mark, loses a finish or lowers a count", and that "A finish is never called unaided if a hint came first, whatever you undo, clear, reload or load."
+   - Seen: the second tab says "The copy is loaded." each time, and then:
+
+     | The copy's no. 1 | In the first tab | Right | Seen |
+     |-|-|-|-|
+     | blank, 4 hints | shade D1 at 0.2 s | D1 stays | D1 shows, and then the sheet is blank |
+     | blank, 4 hints | shade D1 at 0.65 s, and finish later | "Finished with 4 hints." | "Finished unaided." |
+     | finished, 4 hints | shade B1 at 0.8 s | "No. 1: finished with 4 hints" | "No. 1: 1 nut shaded" |
+     | finished unaided | press "Hint" at 0.2 s, which shows a question | "No. 1: finished with 1 hint" | "No. 1: finished unaided" |
+
+   - The delays depend on the machine. Here the risk lasts about 0.1 s with 100 games, 1 s with 2,000 and 4 s with 10,000, and it's to puzzles that the copy changes.
+   - A player needn't be quick, since a slow load can end while they're playing elsewhere. Cross off K1 in Feasts no. 2 to 201. Load a copy of 2,000 games that has other marks for those, and a blank Feast no. 1 with 2 hints. While it says "Loading the copy…", switch tabs, and cross off a cell of Feast no. 1 each second. One cross was lost in two runs of four.
+
+### For the owner to decide
+
+- At 390 by 800 pixels, with Nibbles no. 2 to 21 begun, the row for no. 8 lies over "Hint". A second tap on it after 0.3 s is ignored, but one after 0.5 s takes a hint, so that puzzle can never be finished unaided. On the row for no. 4 it shades C3. Should the page ignore taps for longer once a row is chosen?
+- In a light high-contrast theme (`forced-colors: active`), the wall turns white but the canvas keeps its colors. The row numbers, which hints refer to, and the "gets 4" figures then have a contrast of about 1.6 to 1. Should they have a backing of their own?
+
 ## 2027-01-08, at 18b5fc0
 
 Five bugs, and each needs a fault of the browser's storage. I found none while storage works.
