@@ -4,15 +4,12 @@ changes no other. The workers and the clock are real here. For more games, pass 
 should be in each portion."""
 import json
 import sys
-import tempfile
 import time
-from pathlib import Path
 
-from support.chromium import PATIENCE_SECONDS, open_tab
+from support.chromium import open_tab
+from support.playing import SHAPES, TITLE, load_copy, save_copy, write_copy
 
 EACH = int(sys.argv[1]) if len(sys.argv) > 1 else 500
-SHAPES = {"nibble": (3, 6), "slice": (4, 7), "platter": (5, 9), "feast": (6, 11)}
-TITLE = "Syrup Through the Layers: an order book"
 
 FIRST_ROW = "document.querySelector('.book li').textContent"
 
@@ -32,23 +29,6 @@ def game(rows, columns, number):
     return {"sheet": sheet, "was_solved": number % 2 == 0, "hints": 3, "hinted_on": sheet}
 
 
-def load(tab, path):
-    tab.expect("document.querySelector('.book .choices button:enabled')", "the games to be read")
-    field = tab.call("Runtime.evaluate", expression="document.querySelector('.book input')")
-    tab.call("DOM.setFileInputFiles", files=[str(path)], objectId=field["result"]["objectId"])
-    tab.expect("document.querySelector('.outcome').innerText == 'The copy is loaded.'", "a load")
-
-
-def save(tab, folder):
-    tab.call("Browser.setDownloadBehavior", behavior="allow", downloadPath=str(folder))
-    tab.click("Save a copy")
-    path, deadline = folder / "syrup-order-book.json", time.monotonic() + PATIENCE_SECONDS
-    while not (path.exists() and path.stat().st_size):
-        assert time.monotonic() < deadline, "expected a download"
-        time.sleep(0.05)
-    return path
-
-
 games = {
     f"{portion}-{number}": game(*shape, number)
     for portion, shape in SHAPES.items()
@@ -58,13 +38,12 @@ games = {
 # C3 is one of this puzzle's samples, which only baking it can show.
 games["nibble-1"]["sheet"]["marks"][2][2]["shade"] = "pastry"
 
-with open_tab() as tab, tempfile.TemporaryDirectory() as folder:
-    given = Path(folder, "given.json")
-    given.write_text(json.dumps({"title": TITLE, "games": games}))
+with open_tab() as tab:
+    given = write_copy(games)
     tab.visit("/?portion=feast&number=9999")
     tab.click("Order book")
     start = time.monotonic()
-    load(tab, given)
+    load_copy(tab, given)
     print(f"{len(games)} games were loaded in {time.monotonic() - start:.1f} s")
     tab.wait_for_saves()
 
@@ -78,12 +57,12 @@ with open_tab() as tab, tempfile.TemporaryDirectory() as folder:
     assert milliseconds < 1000 * max(1, len(games) / 2000)
     tab.expect(f"{FIRST_ROW} == 'No. 3: 0 nuts shaded, 3 hints'", "the damaged game's row to go")
 
-    saved = save(tab, Path(folder, "first"))
+    saved = save_copy(tab)
     # The given copy is one from before puzzles could be removed.
     expected = {key: {**it, "is_removed": False} for key, it in games.items()}
     assert json.loads(saved.read_text()) == {"title": TITLE, "games": expected}
-    load(tab, saved)
-    assert save(tab, Path(folder, "second")).read_text() == saved.read_text()
+    load_copy(tab, saved)
+    assert save_copy(tab).read_text() == saved.read_text()
 
     tab.click("Remove Nibble no. 3")
     tab.expect("document.activeElement.innerText == 'Keep'", "a question")
@@ -93,4 +72,4 @@ with open_tab() as tab, tempfile.TemporaryDirectory() as folder:
     print(f"a puzzle was removed in {time.monotonic() - start:.1f} s")
     removed = expected["nibble-3"]
     removed.update(sheet={"marks": [[{"shade": "blank"}] * 6] * 3}, is_removed=True)
-    assert json.loads(save(tab, Path(folder, "third")).read_text())["games"] == expected
+    assert json.loads(save_copy(tab).read_text())["games"] == expected

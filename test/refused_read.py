@@ -2,27 +2,9 @@
 """If the browser won't read the saved games, the player is told and can play on, and nothing that
 they do replaces or removes one. Their hints still count."""
 from support.chromium import open_tab
+from support.playing import REFUSE_READS, UNREAD, expect_nuts, nibble, says
 
-NIBBLE = "/?portion=nibble&number=1"
-SECOND_NIBBLE = "/?portion=nibble&number=2"
-WARNING = "Your saved games couldn't be read"
 REMOVE = "document.querySelector('[aria-label=\"Remove Nibble no. 1\"]')"
-
-# The browser keeps the saved games in IndexedDB.
-REFUSE = """
-    window.isRefusing = true
-    const openDatabase = indexedDB.open.bind(indexedDB)
-    indexedDB.open = (...names) => {
-        if (isRefusing) throw new DOMException('The disk is busy.', 'UnknownError')
-        return openDatabase(...names)
-    }
-"""
-
-
-def expect_nuts(tab, names):
-    shaded = """[...document.querySelectorAll('.cells [aria-label$=nut]')]
-        .map(cell => cell.ariaLabel.slice(0, 2)).join(' ')"""
-    tab.expect(f"{shaded} == '{names}'", f"the nuts to be '{names}'")
 
 
 def play_in_every_way(tab):
@@ -46,57 +28,54 @@ def play_in_every_way(tab):
 def expect_book_to_warn(tab):
     tab.click("Order book")
     book = "document.querySelector('dialog')"
-    tab.expect(f"{book}?.innerText.includes(`{WARNING}`)", "the book to warn")
+    tab.expect(f"{book}?.innerText.includes(`{UNREAD}`)", "the book to warn")
     disabled = f"[...{book}.querySelectorAll('button:disabled')].map(it => it.innerText.trim())"
     assert tab.run(disabled) == ["Save a copy", "Load a copy"]
     assert tab.run(f"{book}.querySelectorAll('li').length") == 0
     tab.click("Close")
 
 
-def says(words):
-    return f"document.body.innerText.includes(`{words}`)"
-
-
 with open_tab() as tab:
     # A hint that came before the games were read would have no count to go in.
-    tab.visit(NIBBLE, "indexedDB.open = () => new EventTarget()")
+    tab.visit(nibble(1), "indexedDB.open = () => new EventTarget()")
     tab.click("Hint")
-    assert not tab.run(says("Show me")) and not tab.run(says(WARNING))
+    assert not tab.run(says("Show me")) and not tab.run(says(UNREAD))
 
-    tab.visit(NIBBLE)
+    tab.visit(nibble(1))
     tab.shade("B1")
     tab.shade("D1")
     tab.wait_for_saves()
 
     for recovers in [True, False]:
-        tab.visit(NIBBLE, REFUSE)
-        tab.expect(says(WARNING), "a warning")
+        tab.visit(nibble(1), REFUSE_READS)
+        tab.expect(says(UNREAD), "a warning")
         expect_book_to_warn(tab)
         if recovers:
             tab.run("isRefusing = false")
         play_in_every_way(tab)
-        tab.expect(says(WARNING), "the warning to stay")
+        tab.expect(says(UNREAD), "the warning to stay")
         tab.wait_for_saves()
 
-        tab.visit(NIBBLE)
+        tab.visit(nibble(1))
         expect_nuts(tab, "B1 D1")
-        tab.expect("!" + says(WARNING), "no warning")
+        tab.expect("!" + says(UNREAD), "no warning")
 
     for name in ["B1, nut", "C2", "D3"]:
         tab.click(name)
     tab.expect(says("Finished with 2 hints."), "the hint of each refused visit to count")
 
     # Another tab's save has the games read after all, and then a removal has to last.
-    tab.visit(SECOND_NIBBLE)
+    tab.visit(nibble(2))
     tab.shade("B1")
     tab.wait_for_saves()
-    tab.visit(SECOND_NIBBLE, REFUSE)
+    tab.visit(nibble(2), REFUSE_READS)
     tab.shade("C2")
     tab.run("isRefusing = false")
-    with tab.in_another_tab():
-        tab.visit("/?portion=feast&number=7")
-        tab.shade("B1")
-        tab.wait_for_saves()
+    other = tab.another()
+    other.visit("/?portion=feast&number=7")
+    other.shade("B1")
+    other.wait_for_saves()
+    other.close()
     tab.expect(says("1 finished in all"), "the games to be read")
     for name in ["Order book", "Remove Nibble no. 2", "Clear"]:
         tab.click(name)
@@ -104,5 +83,5 @@ with open_tab() as tab:
         tab.expect(says("Nibble: 1 finished (0 unaided), 0 begun"), "the row to go")
         expect_nuts(tab, "")
         tab.wait_for_saves()
-        tab.visit(SECOND_NIBBLE)
+        tab.visit(nibble(2))
         tab.click("Order book")

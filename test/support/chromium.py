@@ -19,31 +19,16 @@ class QuietHandler(http.server.SimpleHTTPRequestHandler):
         pass
 
 
-class Tab:
+class Pipe:
     """Speaks the DevTools protocol, in which each message is JSON that ends in a zero byte."""
 
-    def __init__(self, requests, replies, site):
-        self.requests, self.replies, self.site = requests, replies, site
+    def __init__(self, requests, replies):
+        self.requests, self.replies = requests, replies
         self.unread, self.last_id = b"", 0
-        self.attach_to_new_tab()
 
-    def attach_to_new_tab(self):
-        self.session = {}
-        target = self.call("Target.createTarget", url="about:blank")
-        self.session = self.call("Target.attachToTarget", flatten=True, **target)
-        self.call("Page.enable")
-
-    @contextlib.contextmanager
-    def in_another_tab(self):
-        first = self.session
-        self.attach_to_new_tab()
-        yield
-        self.session = first
-        self.call("Page.bringToFront")
-
-    def call(self, method, **params):
+    def call(self, method, params, session={}):
         self.last_id += 1
-        request = {"id": self.last_id, "method": method, "params": params, **self.session}
+        request = {"id": self.last_id, "method": method, "params": params, **session}
         os.write(self.requests, json.dumps(request).encode() + b"\0")
         while True:
             while b"\0" not in self.unread:
@@ -55,6 +40,24 @@ class Tab:
             if reply.get("id") == self.last_id:
                 assert "result" in reply, reply
                 return reply["result"]
+
+
+class Tab:
+    def __init__(self, pipe, site):
+        self.pipe, self.site = pipe, site
+        self.target = pipe.call("Target.createTarget", {"url": "about:blank"})
+        self.session = pipe.call("Target.attachToTarget", {"flatten": True, **self.target})
+        self.call("Page.enable")
+
+    def another(self):
+        """Opens a second tab in the same browser, in front of this one."""
+        return Tab(self.pipe, self.site)
+
+    def close(self):
+        self.pipe.call("Target.closeTarget", self.target)
+
+    def call(self, method, **params):
+        return self.pipe.call(method, params, self.session)
 
     def run(self, script):
         reply = self.call("Runtime.evaluate", expression=script, awaitPromise=True, returnByValue=True)
@@ -116,7 +119,7 @@ def open_tab():
         os.close(their_replies)
         threading.Thread(target=server.serve_forever, daemon=True).start()
         try:
-            yield Tab(requests, replies, f"http://127.0.0.1:{server.server_port}")
+            yield Tab(Pipe(requests, replies), f"http://127.0.0.1:{server.server_port}")
         finally:
             chromium.terminate()
             chromium.wait()

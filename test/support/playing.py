@@ -1,0 +1,72 @@
+"""Steps and questions that the scripts share."""
+import json
+import tempfile
+import time
+from pathlib import Path
+
+from .chromium import PATIENCE_SECONDS
+
+TITLE = "Syrup Through the Layers: an order book"
+SHAPES = {"nibble": (3, 6), "slice": (4, 7), "platter": (5, 9), "feast": (6, 11)}
+UNREAD = "Your saved games couldn't be read"
+LOADED = "The copy is loaded."
+
+# The browser keeps the saved games in IndexedDB.
+REFUSE_READS = """
+    window.isRefusing = true
+    const openDatabase = indexedDB.open.bind(indexedDB)
+    indexedDB.open = (...names) => {
+        if (isRefusing) throw new DOMException('The disk is busy.', 'UnknownError')
+        return openDatabase(...names)
+    }
+"""
+
+files = tempfile.TemporaryDirectory()
+
+
+def nibble(number):
+    return f"/?portion=nibble&number={number}"
+
+
+def says(words):
+    return f"document.body.innerText.includes(`{words}`)"
+
+
+def expect_nuts(tab, names):
+    shaded = """[...document.querySelectorAll('.cells [aria-label$=nut]')]
+        .map(cell => cell.ariaLabel.slice(0, 2)).join(' ')"""
+    tab.expect(f"{shaded} == '{names}'", f"the nuts to be '{names}'")
+
+
+def write_copy(games):
+    path = Path(tempfile.mkdtemp(dir=files.name), "copy.json")
+    path.write_text(json.dumps({"title": TITLE, "games": games}))
+    return path
+
+
+def wait_for_games(tab):
+    """This and the rest need the book to be open."""
+    tab.expect("document.querySelector('.book .choices button:enabled')", "the games to be read")
+
+
+def choose_copy(tab, path):
+    wait_for_games(tab)
+    field = tab.call("Runtime.evaluate", expression="document.querySelector('.book input')")
+    tab.call("DOM.setFileInputFiles", files=[str(path)], objectId=field["result"]["objectId"])
+
+
+def load_copy(tab, path):
+    choose_copy(tab, path)
+    tab.expect(says(LOADED), "a load")
+
+
+def save_copy(tab):
+    wait_for_games(tab)
+    folder = Path(tempfile.mkdtemp(dir=files.name))
+    tab.call("Browser.setDownloadBehavior", behavior="allow", downloadPath=str(folder))
+    tab.click("Save a copy")
+    path, deadline = folder / "syrup-order-book.json", time.monotonic() + PATIENCE_SECONDS
+    while not (path.exists() and path.stat().st_size):
+        assert time.monotonic() < deadline, "expected a download"
+        time.sleep(0.05)
+    return path
