@@ -38,6 +38,13 @@ def expect_nuts(tab, names):
     tab.expect(f"{shaded} == '{names}'", f"the nuts to be '{names}'")
 
 
+def play(tab, address, nuts):
+    tab.visit(address)
+    for name in nuts.split():
+        tab.shade(name)
+    tab.wait_for_saves()
+
+
 def write_copy(games):
     path = Path(tempfile.mkdtemp(dir=files.name), "copy.json")
     path.write_text(json.dumps({"title": TITLE, "games": games}))
@@ -47,6 +54,11 @@ def write_copy(games):
 def wait_for_games(tab):
     """This and the rest need the book to be open."""
     tab.expect("document.querySelector('.book .choices button:enabled')", "the games to be read")
+
+
+def book_rows(tab):
+    wait_for_games(tab)
+    return tab.run("[...document.querySelectorAll('.book li')].map(row => row.textContent)")
 
 
 def choose_copy(tab, path):
