@@ -1,6 +1,9 @@
 #!/usr/bin/env python3
 """A saved copy has every saved game. So a visit in which they couldn't be read saves no copy, loads
 none and removes no puzzle, even once the browser reads them again."""
+import itertools
+import json
+
 from support.chromium import open_tab
 from support.playing import (
     REFUSE_READS, UNREAD, book_rows, load_copy, nibble, play, save_copy, says,
@@ -12,6 +15,10 @@ def expect_book_to_be_shut(tab):
     enabled = tab.run("""[...document.querySelectorAll('.book :is(.choices button, li .icon):enabled')]
         .map(button => button.ariaLabel ?? button.innerText)""")
     assert enabled == [], enabled
+
+
+def saved_games(tab):
+    return json.loads(save_copy(tab).read_text())["games"]
 
 
 with open_tab() as tab:
@@ -36,3 +43,26 @@ with open_tab() as tab:
     tab.click("Order book")
     load_copy(tab, saved)
     assert book_rows(tab) == ["No. 2: 2 nuts shaded", "No. 1: finished unaided", "No. 7: 1 nut shaded"]
+
+    # Whenever the browser refuses, and whatever is played meanwhile, any copy that the book offers
+    # is the same as one from a tab that has just read everything.
+    other = tab.another()
+    moves = [["Pastry", "A1"], ["Hint"], []]
+    for number, (move, is_late) in enumerate(itertools.product(moves, [False, True]), start=10):
+        play(other, nibble(number), "B1")
+        tab.visit(nibble(number), REFUSE_READS + f"isRefusing = {json.dumps(not is_late)}")
+        if is_late:
+            tab.expect(says("1 finished in all"), "the games to be read")
+            tab.run("isRefusing = true")
+            play(other, f"/?portion=slice&number={number}", "B1")
+        tab.expect(says(UNREAD), "a warning")
+        for name in move:
+            tab.click(name)
+        tab.run("isRefusing = false")
+        play(other, f"/?portion=platter&number={number}", "B1")
+        tab.click("Order book")
+        tab.expect(says(f"Platter: 0 finished (0 unaided), {number - 9} begun"), "the games to be read")
+        if tab.run("document.querySelector('.book .choices button:enabled') != null"):
+            other.click("Order book")
+            assert saved_games(tab) == saved_games(other), (move, is_late, "the copy isn't what's saved")
+        expect_book_to_be_shut(tab)

@@ -14,10 +14,12 @@ LOADED = "The copy is loaded."
 # The browser keeps the saved games in IndexedDB.
 REFUSE_READS = """
     window.isRefusing = true
-    const openDatabase = indexedDB.open.bind(indexedDB)
-    indexedDB.open = (...names) => {
-        if (isRefusing) throw new DOMException('The disk is busy.', 'UnknownError')
-        return openDatabase(...names)
+    for (const [owner, name] of [[IDBFactory, 'open'], [IDBDatabase, 'transaction']]) {
+        const method = owner.prototype[name]
+        owner.prototype[name] = function (...args) {
+            if (isRefusing) throw new DOMException('The disk is busy.', 'UnknownError')
+            return method.apply(this, args)
+        }
     }
 """
 
