@@ -74,6 +74,7 @@ Only tested:
 - The page passes your marks to those rules, and its controls, words, notices, Undo and saving work, in one tab or several.
 - No key marks the slab or takes a hint while you're asked about clearing it.
 - A game that the browser wouldn't read is never saved over, and the picture comes back if the browser wipes its canvases. The scripts in test/ cause both faults in Chromium.
+- An unread visit saves no copy, loads none and removes nothing. A script in test/ has the browser refuse as the page opens or later, and then relent.
 - The book's keys and focus, its fit at 390 pixels, and that a copy that's cut short anywhere is refused. A script in test/ saves and loads 2,000 games, times the book's opening, and removes one.
 - The picture. Tests read back pixels of the nuts, samples, streams, ticks and gold in every portion, and of the puddles, hint trails, red figures and a few numerals in a Nibble.
 - The lettering at 390 pixels. A script in test/ measures every text that's painted, on a crowded sheet and a soaked one of each portion, in the fonts of the machine that runs it.
@@ -100,11 +101,12 @@ The owner has settled these:
 - A finish is never called unaided if a hint came first, whatever you undo, clear, reload or load. Hints in every tab add to one count.
 - Loading a copy never takes away or changes a mark, loses a finish or lowers a count, and loading it twice is the same as once. You stay on your puzzle, whose Undo ends only if its marks change.
 - A file that's cut short or isn't a copy changes nothing. A sheet in a copy that doesn't fit its puzzle is treated as a damaged saved one.
-- No key marks the slab or takes a hint while the book is open. It fits a window 390 pixels wide, and opens within a second with 2,000 games. While the browser won't read the saved games, it says so, and won't save or load a copy.
+- No key marks the slab or takes a hint while the book is open. It fits a window 390 pixels wide, and opens within a second with 2,000 games.
+- An *unread visit* is one in which the page has said "Your saved games couldn't be read". Until it's reloaded, it won't save a copy, load one or remove a puzzle, and its book keeps the warning, even if the games are read after all.
 - "Another helping" goes on from 9999 to 1, and opens the next number if all are finished.
 - If the browser will store nothing at all, a hint is still given, and counted until the page is reloaded. After that nothing records it, so a later finish could be called unaided. It's remembered if the browser refuses only the saved games.
 - A puzzle with no marks and an unknown count is begun once it has had a hint since, and its row says "0 nuts shaded".
-- Only a begun puzzle can be removed from the book, and not while the browser won't read the saved games. Nothing is removed until you choose "Clear", and no other puzzle changes. The focus begins on "Keep", Escape means "Keep", and either way the book stays open with the focus in it.
+- Only a begun puzzle can be removed from the book. Nothing is removed until you choose "Clear", and no other puzzle changes. The focus begins on "Keep", Escape means "Keep", and either way the book stays open with the focus in it.
 - A removal holds in every tab. You stay on your puzzle, and if that's the one removed, its hint is put away and its Undo and Redo end.
 - A copy that's saved after a removal gives that puzzle no row in another browser. Loading one that has marks for it brings them in, and the row returns.
 
@@ -123,7 +125,6 @@ These were chosen in building it:
 - A copy carries the marks of the last counted hint, so asking again with those is free there too, unless that browser has a last hint of its own.
 - A removed puzzle keeps its count, known or not, and a copy carries that, since nothing lowers a count. Its last counted hint is still free, and even that brings the row back.
 - A copy with no marks for a removed puzzle brings its row back only if it has a finish, or is begun with more hints than you've had here. A puzzle that was removed in the copy keeps any row that it has here.
-- If the saved games are read after all, removing a puzzle clears both the marks that you've made meanwhile and its saved ones.
 - If another tab finishes a puzzle while you're asked about removing it, "Clear" leaves it alone.
 - After a removal, the focus goes to the portion's next bin, or else its last, or else its heading.
 - In the book, the arrows, Home and End go from row to row, and Page Up and Page Down from portion to portion. Tab stops at each bin too. The present puzzle's row is bold, and an unaided finish has a star.

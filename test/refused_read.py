@@ -63,25 +63,3 @@ with open_tab() as tab:
     for name in ["B1, nut", "C2", "D3"]:
         tab.click(name)
     tab.expect(says("Finished with 2 hints."), "the hint of each refused visit to count")
-
-    # Another tab's save has the games read after all, and then a removal has to last.
-    tab.visit(nibble(2))
-    tab.shade("B1")
-    tab.wait_for_saves()
-    tab.visit(nibble(2), REFUSE_READS)
-    tab.shade("C2")
-    tab.run("isRefusing = false")
-    other = tab.another()
-    other.visit("/?portion=feast&number=7")
-    other.shade("B1")
-    other.wait_for_saves()
-    other.close()
-    tab.expect(says("1 finished in all"), "the games to be read")
-    for name in ["Order book", "Remove Nibble no. 2", "Clear"]:
-        tab.click(name)
-    for _ in range(2):
-        tab.expect(says("Nibble: 1 finished (0 unaided), 0 begun"), "the row to go")
-        expect_nuts(tab, "")
-        tab.wait_for_saves()
-        tab.visit(nibble(2))
-        tab.click("Order book")

@@ -6,7 +6,7 @@ import json
 
 from support.chromium import open_tab
 from support.playing import (
-    REFUSE_READS, UNREAD, book_rows, load_copy, nibble, play, save_copy, says,
+    REFUSE_READS, UNREAD, book_rows, free_cells, load_copy, nibble, play, save_copy, says,
 )
 
 
@@ -15,6 +15,12 @@ def expect_book_to_be_shut(tab):
     enabled = tab.run("""[...document.querySelectorAll('.book :is(.choices button, li .icon):enabled')]
         .map(button => button.ariaLabel ?? button.innerText)""")
     assert enabled == [], enabled
+
+
+def begin(tab, address):
+    tab.visit(address)
+    tab.shade(free_cells(tab)[0])
+    tab.wait_for_saves()
 
 
 def saved_games(tab):
@@ -49,17 +55,17 @@ with open_tab() as tab:
     other = tab.another()
     moves = [["Pastry", "A1"], ["Hint"], []]
     for number, (move, is_late) in enumerate(itertools.product(moves, [False, True]), start=10):
-        play(other, nibble(number), "B1")
+        begin(other, nibble(number))
         tab.visit(nibble(number), REFUSE_READS + f"isRefusing = {json.dumps(not is_late)}")
         if is_late:
             tab.expect(says("1 finished in all"), "the games to be read")
             tab.run("isRefusing = true")
-            play(other, f"/?portion=slice&number={number}", "B1")
+            begin(other, f"/?portion=slice&number={number}")
         tab.expect(says(UNREAD), "a warning")
         for name in move:
             tab.click(name)
         tab.run("isRefusing = false")
-        play(other, f"/?portion=platter&number={number}", "B1")
+        begin(other, f"/?portion=platter&number={number}")
         tab.click("Order book")
         tab.expect(says(f"Platter: 0 finished (0 unaided), {number - 9} begun"), "the games to be read")
         if tab.run("document.querySelector('.book .choices button:enabled') != null"):

@@ -27,6 +27,8 @@ live tally = storage.slot("tally", Tally {}, shows_notice: false)
 // marks that were never shown, so they only last until the page is closed.
 var unsaved = Map<Text, SavedGame>()
 
+var was_ever_refused = false
+
 pub var order = address.requested_order() else @habits.value.recent.last() else Order {}
 
 // Whether this puzzle opened in place of a link's, until the next mark or change of puzzle.
@@ -37,9 +39,14 @@ pub live clues = @puzzle.clues
 pub live hidden_nuts = @puzzle.slab.nut_cells().size
 
 pub live current = game_of(@order).checked(@clues)
-pub live is_unreadable = @games.is_unavailable
-pub live has_all_games = not @games.is_loading and not @is_unreadable
-pub live can_save = not @is_unreadable and not @unsaved.has(key_of(@order))
+
+live is_refused = @games.is_unavailable
+live is_read = not @games.is_loading and not @is_refused
+pub live can_save = not @is_refused and not @unsaved.has(key_of(@order))
+
+// It lasts until a reload, since an unsaved game would hide a saved one that's read later.
+pub live is_unread_visit = @is_refused or @was_ever_refused
+pub live has_all_games = @is_read and not @is_unread_visit
 
 pub live sheet = @current.sheet
 pub live has_marks = @sheet.has_marks()
@@ -53,6 +60,12 @@ pub live solved_count = @unsaved.count((_, game) => game.was_solved)
 pub live shows_syrup = @habits.value.shows_syrup
 
 task note_first_order { note_order() }
+
+task note_refusal {
+  run while @is_refused
+
+  @was_ever_refused = true
+}
 
 // Another tab's removal ends Undo even if the sheet was blank already. A copy may also mark a game
 // as removed, but never one that was begun.
@@ -144,13 +157,12 @@ fn keep(take game: SavedGame) {
 // player chose it, and then it stays.
 pub fn remove(order: Order) {
   if not @has_all_games or game_of(order).was_solved { return }
-  (key, baked) = (key_of(order), oven.clues_of(order))
+  baked = oven.clues_of(order)
 
   // Unchecked, a damaged game would lose its bad mark, and its count would be known again.
   var game = stored_game(order).checked(baked)
   game.remove(baked.shape)
-  @games.set(key, game)
-  if edit @unsaved.get(key) is some(played) { played.remove(baked.shape) }
+  @games.set(key_of(order), game)
   if order == @order { @history.clear() }
 }
 
@@ -159,10 +171,9 @@ pub fn remove(order: Order) {
 pub fn merge(copies: Map<Order, SavedGame>) -> Bool {
   if not @has_all_games { return false }
   for order, copied in copies {
-    (key, stored) = (key_of(order), stored_game(order))
+    stored = stored_game(order)
     loaded = merged(order, stored, copied)
-    if loaded != stored { @games.set(key, loaded) }
-    if @unsaved.get(key) is some(played) { @unsaved[key] = merged(order, played, copied) }
+    if loaded != stored { @games.set(key_of(order), loaded) }
   }
 
   drop_stale_history()
@@ -177,7 +188,7 @@ fn merged(order: Order, mine: SavedGame, copied: SavedGame) -> SavedGame {
 
 pub fn played_orders() -> List<Order> {
   // Without its saved game, a tallied puzzle would look blank and unfinished.
-  tallied = if @has_all_games { @tally.value.hints.keys() } else { [] }
+  tallied = if @is_read { @tally.value.hints.keys() } else { [] }
   keys = @games.all.keys() + @games.unreadable + @unsaved.keys() + tallied
   Set.of(keys).keys().filter_map(key => order_of(key))
 }

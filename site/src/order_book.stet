@@ -55,7 +55,7 @@ view OrderBook() {
         <Icon name={icons.x}/>
       </button>
     </div>
-    if game.is_unreadable {
+    if game.is_unread_visit {
       <p class="warning" role="alert">
         "Your saved games couldn't be read, so they may be missing here. Reload to try again."
       </p>

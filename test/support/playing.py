@@ -47,6 +47,13 @@ def play(tab, address, nuts):
     tab.wait_for_saves()
 
 
+def free_cells(tab):
+    """The cells of the open puzzle that are neither samples nor on the rim."""
+    labels = tab.run("[...document.querySelectorAll('.cells button')].map(cell => cell.ariaLabel)")
+    rim = ("A", labels[-1][0])
+    return [label[:2] for label in labels if "sample" not in label and label[0] not in rim]
+
+
 def write_copy(games):
     path = Path(tempfile.mkdtemp(dir=files.name), "copy.json")
     path.write_text(json.dumps({"title": TITLE, "games": games}))
