@@ -1,8 +1,11 @@
 #!/usr/bin/env python3
 """Hints that are taken in an unread visit add to the count, wherever that came from."""
+import random
+
 from support.chromium import open_tab
 from support.playing import (
-    REFUSE_READS, UNREAD, book_rows, load_copy, nibble, save_copy, says, wait_for_games,
+    REFUSE_READS, UNREAD, book_rows, free_cells, load_copy, nibble, save_copy, saved_game, says,
+    wait_for_games, write_copy,
 )
 
 
@@ -43,3 +46,34 @@ with open_tab() as tab:
     for name in ["D1", "C2", "D3"]:
         tab.shade(name)
     tab.expect(says("Finished with 5 hints."), "every hint to count")
+
+    # In any order, a hint adds one and a copy leaves the larger count. A browser may also have a
+    # count that the tally hasn't, as when an earlier version of the page loaded it.
+    rng = random.Random(1)
+    for number in range(2, 8):
+        count, steps = 0, rng.choices(["hint", "unread hints", "copy", "forget"], [2, 3, 2, 1], k=6)
+        for turn, step in enumerate(["hint"] + steps):
+            if step == "unread hints":
+                taken = rng.randint(1, 2)
+                take_unread_hints(tab, number, taken)
+                count += taken
+                continue
+            open_book(tab, number)
+            if step == "copy":
+                copied = rng.randint(0, count + 4)
+                load_copy(tab, write_copy({f"nibble-{number}": saved_game(hints=copied)}))
+                count = max(count, copied)
+            else:
+                # A new amount keeps the hint from being free.
+                for name in ["Close", "Pencil"]:
+                    tab.click(name)
+                tab.run(f"document.getElementById('cell-{free_cells(tab)[0]}').click()")
+                for name in ["9", str(turn), "Hint"]:
+                    tab.click(name)
+                count += 1
+            tab.wait_for_saves()
+            if step == "forget":
+                tab.run("localStorage.removeItem('tally')")
+        open_book(tab, number)
+        row = next(row for row in book_rows(tab) if row.startswith(f"No. {number}:"))
+        assert f" {count} hint" in row, (steps, count, row)

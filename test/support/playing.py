@@ -54,6 +54,15 @@ def free_cells(tab):
     return [label[:2] for label in labels if "sample" not in label and label[0] not in rim]
 
 
+def saved_game(portion="nibble", nuts="", crosses="", was_solved=False, hints=0):
+    rows, columns = SHAPES[portion]
+    marks = [[{"shade": "blank"} for _ in range(columns)] for _ in range(rows)]
+    for shade, names in [("nut", nuts), ("pastry", crosses)]:
+        for column, row in names.split():
+            marks[int(row) - 1][ord(column) - ord("A")]["shade"] = shade
+    return {"sheet": {"marks": marks}, "was_solved": was_solved, "hints": hints}
+
+
 def write_copy(games):
     path = Path(tempfile.mkdtemp(dir=files.name), "copy.json")
     path.write_text(json.dumps({"title": TITLE, "games": games}))
