@@ -119,7 +119,7 @@ These were chosen in building it:
 - A hint goes for good when the marks change. Holding its key down takes just one step.
 - The number box is emptied for each puzzle. Its refusal stays until a good number or a change of puzzle.
 - Lettering grows wherever the board is drawn small, until a cell has no more room. So a Feast's falls below 10 pixels in a window that's less than about 360 wide.
-- If the browser won't read the saved games, the page says so. You can still play, but those marks last only until a reload. Such a finish is just "Finished.", and its hints still keep a later one from being unaided.
+- If the browser won't read the saved games, the page says so. You can still play, but those marks last only until a reload. Such a finish is just "Finished.", and its hints are added to the puzzle's count as soon as any tab can read that.
 - A damaged game keeps its finish, unless it's saved in this browser and can't be read at all, as when it has a nut on the rim. A counted hint replaces its sheet, as a mark does.
 - Only baking a puzzle shows whether a saved sheet has a mark on a sample, and that takes up to 60 ms. So the book opens first, and then corrects such a row as it checks them in the background, from the top. Loading a copy bakes only the puzzles that you've played and whose sheets differ, and says "Loading the copy…" meanwhile.
 - A copy carries the marks of the last counted hint, so asking again with those is free there too, unless that browser has a last hint of its own.

@@ -67,6 +67,16 @@ task note_refusal {
   @was_ever_refused = true
 }
 
+task settle_owed_hints {
+  run while @is_read
+  restart on @tally.value.owed
+
+  for owing in @tally.value.owed.keys().filter_map(key => order_of(key)) {
+    game = stored_game(owing)
+    @tally.change(it => it.settle(owing, game))
+  }
+}
+
 // Another tab's removal ends Undo even if the sheet was blank already. A copy may also mark a game
 // as removed, but never one that was begun.
 task drop_history_on_removal {
@@ -99,7 +109,12 @@ pub fn take_hint() -> Hint? {
   var game = @current
   if game.count_hint() {
     (asked, count) = (@order, game.hints)
-    @tally.change(it => it.add_hint(asked, count))
+    if @can_save {
+      @tally.change(it => it.add_hint(asked, count))
+    } else {
+      @tally.change(it => it.owe_hint(asked))
+    }
+
     keep(game)
   } else if @current.is_removed {
     // Even a free hint puts the puzzle back in the book.

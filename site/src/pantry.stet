@@ -198,17 +198,44 @@ pub proof fn loading_does_no_harm(mine: SavedGame, copied: SavedGame, clues: Clu
   }
 }
 
-// How many hints each puzzle has had, at least, by its key.
-pub data Tally { hints: Map<Text, Size> = Map() }
+pub data Tally {
+  // How many hints each puzzle has had, at least, by its key.
+  hints: Map<Text, Size> = Map(),
+
+  // Those that have yet to be added, since their game's count couldn't be read.
+  owed: Map<Text, Size> = Map(),
+}
+
 Tally is Json
 
 pub fn Tally.of(self, order: Order) -> Size { @hints.get(key_of(order)) else 0 }
+fn Tally.owed_by(self, order: Order) -> Size { @owed.get(key_of(order)) else 0 }
 
 // `count` is the game's own, with the new hint.
 pub fn Tally.add_hint(edit self, order: Order, count: Size?) {
   claim @of(order) > old @of(order)
 
   @hints[key_of(order)] = max(@of(order) + 1, count else 0)
+}
+
+pub fn Tally.owe_hint(edit self, order: Order) {
+  claim @owed_by(order) == old @owed_by(order) + 1 and @hints == old @hints
+
+  @owed[key_of(order)] = @owed_by(order) + 1
+}
+
+// Adds the hints that are owed to the game's count, now that it has been read.
+pub fn Tally.settle(edit self, order: Order, game: SavedGame) {
+  spec owed = old @owed_by(order)
+  claim @owed_by(order) == 0
+  claim if game.was_solved or owed == 0 { @hints == old @hints }
+  claim if not game.was_solved and owed > 0 and game.hints is some(count) {
+    @of(order) == min(max(old @of(order), count) + owed, 1 << 56)
+  }
+
+  added = @owed.swap_remove(key_of(order)) else 0
+  if added == 0 or game.was_solved { return }
+  @hints[key_of(order)] = min(max(@of(order), game.hints else 0) + added, 1 << 56)
 }
 
 pub data Habits {

@@ -81,3 +81,12 @@ test "a game that's removed in a copy neither gives a row nor takes one" {
   loaded = mine.merged_with(removed(played(2)))
   expect loaded.is_begun() == mine.is_begun() and loaded.hints == 2
 }
+
+test "hints that are owed are added to the count once, unless the game is finished" {
+  (order, was_solved) = (Order {}, each(false, true))
+  var tally = Tally {}
+  tally.add_hint(order, 1)
+  for _ in 0..2 { tally.owe_hint(order) }
+  for _ in 0..2 { tally.settle(order, SavedGame { ..played(3), was_solved }) }
+  expect tally.of(order) == if was_solved { 1 } else { 5 }
+}
