@@ -1,0 +1,38 @@
+"""Measures contrast on the screen itself, by WCAG's formula."""
+
+ENOUGH = 4.5
+
+PRELUDE = """
+    window.luminance = rgb => rgb.map(level => level / 255)
+        .map(level => level <= 0.04045 ? level / 12.92 : ((level + 0.055) / 1.055) ** 2.4)
+        .reduce((sum, level, i) => sum + level * [0.2126, 0.7152, 0.0722][i], 0)
+
+    window.contrast = (a, b) => (Math.max(a, b) + 0.05) / (Math.min(a, b) + 0.05)
+
+    window.keepScreen = async base64 => {
+        const bytes = Uint8Array.from(atob(base64), letter => letter.charCodeAt(0))
+        const picture = await createImageBitmap(new Blob([bytes]))
+        window.screenPen = new OffscreenCanvas(picture.width, picture.height).getContext('2d')
+        screenPen.drawImage(picture, 0, 0)
+    }
+
+    window.luminancesIn = ({ x, y, width, height }) => {
+        const { data } = screenPen.getImageData(...[x, y, width, height].map(it => it * devicePixelRatio))
+        return Array.from({ length: data.length / 4 }, (_, i) => luminance([...data.slice(4 * i, 4 * i + 3)]))
+    }
+"""
+
+
+def set_screen(tab, width, theme=None):
+    """`theme` is "light" or "dark" for high contrast. Nothing moves, so any frame will do."""
+    tab.call("Emulation.setDeviceMetricsOverride", width=width, height=800, deviceScaleFactor=2, mobile=False)
+    features = {"prefers-reduced-motion": "reduce"}
+    if theme:
+        features |= {"forced-colors": "active", "prefers-color-scheme": theme}
+    tab.call("Emulation.setEmulatedMedia", features=[{"name": k, "value": v} for k, v in features.items()])
+
+
+def photograph(tab):
+    """Keeps what's on the screen, for `luminancesIn`."""
+    tab.run("(async () => { for (const _ of [1, 2, 3]) await new Promise(requestAnimationFrame) })()")
+    tab.run(f"keepScreen('{tab.call('Page.captureScreenshot')['data']}')")
