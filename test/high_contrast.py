@@ -3,6 +3,7 @@
 read against it."""
 from support import contrast
 from support.chromium import open_tab
+from support.playing import SHAPES, free_cells, nibble, says
 
 # Each text is noted instead of being painted, so the screen shows what's behind it.
 PRELUDE = contrast.PRELUDE + """
@@ -34,15 +35,15 @@ PRELUDE = contrast.PRELUDE + """
 """
 
 
-def check(tab, what, canvas=".board canvas"):
+def check(tab, what, part="main"):
     """Returns the bare texts, as a wide window shows them."""
     for width in [390, 1280]:
         for theme in ["light", "dark"]:
             contrast.set_screen(tab, width, theme)
             contrast.photograph(tab)
-            texts = tab.run(f"bareTexts('{canvas}')")
-            faint = [(text, round(ratio, 1)) for text, ratio in texts if ratio < contrast.ENOUGH]
-            assert texts and not faint, (what, width, theme, faint)
+            texts = tab.run(f"bareTexts('{part} canvas')")
+            faint = contrast.faint(texts + tab.run(f"wordsIn('{part}')"))
+            assert not faint, (what, width, theme, faint)
     return [text for text, _ in texts]
 
 
@@ -51,3 +52,20 @@ with open_tab() as tab:
     tab.shade("B1")
     texts = check(tab, "Slice no. 1")
     assert texts[:5] == ["1", "2", "3", "4", "gets 5"] and texts[-1] == "gets 2", texts
+
+    tab.click("How to play")
+    check(tab, "the rules", "dialog")
+
+    for portion in SHAPES:
+        tab.visit(f"/?portion={portion}&number=9999", PRELUDE)
+        tab.shade(free_cells(tab)[0])
+        check(tab, f"a {portion}")
+
+    tab.visit(nibble(1), PRELUDE)
+    tab.shade("D1")
+    tab.click("Hint")
+    check(tab, "a hint")
+    for name in ["C2", "D3"]:
+        tab.shade(name)
+    tab.expect(says("Soaked through!"), "a finish")
+    check(tab, "a finish")

@@ -20,12 +20,34 @@ PRELUDE = """
         const { data } = screenPen.getImageData(...[x, y, width, height].map(it => it * devicePixelRatio))
         return Array.from({ length: data.length / 4 }, (_, i) => luminance([...data.slice(4 * i, 4 * i + 3)]))
     }
+
+    // Each run of words that shows in an element, with the contrast of its lightest and darkest pixels.
+    window.wordsIn = selector => {
+        const walker = document.createTreeWalker(document.querySelector(selector), NodeFilter.SHOW_TEXT)
+        const found = []
+        while (walker.nextNode()) {
+            const node = walker.currentNode, range = new Range()
+            range.selectNode(node)
+            const box = range.getBoundingClientRect()
+            const isShown = node.parentElement.checkVisibility() && 0 <= box.top && box.bottom <= innerHeight
+            if (!/\\w/.test(node.data) || !box.width || !isShown) continue
+            const levels = luminancesIn(box).sort((a, b) => a - b)
+            found.push([node.data, contrast(levels[0], levels.at(-1))])
+        }
+        return found
+    }
 """
+
+
+def faint(texts):
+    assert texts, "expected some lettering"
+    return [(text, round(ratio, 1)) for text, ratio in texts if ratio < ENOUGH]
 
 
 def set_screen(tab, width, theme=None):
     """`theme` is "light" or "dark" for high contrast. Nothing moves, so any frame will do."""
-    tab.call("Emulation.setDeviceMetricsOverride", width=width, height=800, deviceScaleFactor=2, mobile=False)
+    size = {"width": width, "height": 800, "deviceScaleFactor": 2 if width < 400 else 1}
+    tab.call("Emulation.setDeviceMetricsOverride", mobile=False, **size)
     features = {"prefers-reduced-motion": "reduce"}
     if theme:
         features |= {"forced-colors": "active", "prefers-color-scheme": theme}
