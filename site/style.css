@@ -199,6 +199,14 @@ dialog.book {
 .chapters .open:hover { filter: brightness(1.08) }
 .chapters button:focus-visible { outline: 2px solid var(--foreground); outline-offset: 2px }
 
+/* A high-contrast theme replaces the wall but not a canvas's colors, so each keeps a piece of it. */
+@media (forced-colors: active) {
+  canvas { forced-color-adjust: none; border-radius: var(--radius); background: var(--wall) }
+
+  /* The theme has a color of its own for these, which fading would wash out. */
+  button:disabled { opacity: 1 }
+}
+
 @media (max-width: 56rem) {
   main {
     grid-template: "header" "board" "panel" / minmax(0, 1fr);
