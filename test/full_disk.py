@@ -1,0 +1,28 @@
+#!/usr/bin/env python3
+"""When the browser refuses every save, the page says so in words that can be read."""
+from support import contrast
+from support.chromium import open_tab
+from support.playing import nibble, says
+
+WARNING = "Your changes couldn't be saved on this device."
+
+FILL_DISK = contrast.PRELUDE + """
+    IDBObjectStore.prototype.put = () => {
+        throw new DOMException('The disk is full.', 'QuotaExceededError')
+    }
+"""
+
+
+def expect_warning_to_be_legible(tab, *where):
+    contrast.photograph(tab)
+    words = tab.run("wordsIn('#notices')")
+    assert words[0][0] == WARNING and not contrast.faint(words), (where, contrast.faint(words))
+
+
+with open_tab() as tab:
+    tab.visit(nibble(1), FILL_DISK)
+    contrast.set_screen(tab, 1280)
+    tab.shade("D1")
+    tab.expect(says(WARNING), "a warning")
+    tab.click("Order book")
+    expect_warning_to_be_legible(tab, "the book")
