@@ -6,6 +6,10 @@ from support.playing import nibble, says
 
 WARNING = "Your changes couldn't be saved on this device."
 
+BUTTONS_FOR_EVERY_DIALOG = [
+    "How to play", "Close", "Start over", "Keep", "Order book", "Remove Nibble no. 1", "Keep", "Close",
+]
+
 FILL_DISK = contrast.PRELUDE + """
     IDBObjectStore.prototype.put = () => {
         throw new DOMException('The disk is full.', 'QuotaExceededError')
@@ -21,8 +25,11 @@ def expect_warning_to_be_legible(tab, *where):
 
 with open_tab() as tab:
     tab.visit(nibble(1), FILL_DISK)
-    contrast.set_screen(tab, 1280)
     tab.shade("D1")
     tab.expect(says(WARNING), "a warning")
-    tab.click("Order book")
-    expect_warning_to_be_legible(tab, "the book")
+    for device in ["light", "dark"]:
+        for is_high_contrast in [False, True]:
+            contrast.set_screen(tab, 1280, device, is_high_contrast)
+            for name in BUTTONS_FOR_EVERY_DIALOG:
+                tab.click(name)
+                expect_warning_to_be_legible(tab, name, device, is_high_contrast)

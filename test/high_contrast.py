@@ -39,7 +39,7 @@ def check(tab, what, part="main"):
     """Returns the bare texts, as a wide window shows them."""
     for width in [390, 1280]:
         for theme in ["light", "dark"]:
-            contrast.set_screen(tab, width, theme)
+            contrast.set_screen(tab, width, theme, is_high_contrast=True)
             contrast.photograph(tab)
             texts = tab.run(f"bareTexts('{part} canvas')")
             faint = contrast.faint(texts + tab.run(f"wordsIn('{part}')"))

@@ -44,13 +44,15 @@ def faint(texts):
     return [(text, round(ratio, 1)) for text, ratio in texts if ratio < ENOUGH]
 
 
-def set_screen(tab, width, theme=None):
-    """`theme` is "light" or "dark" for high contrast. Nothing moves, so any frame will do."""
+def set_screen(tab, width, theme, is_high_contrast):
+    """`theme` is "light" or "dark". Nothing moves, so any frame will do."""
     size = {"width": width, "height": 800, "deviceScaleFactor": 2 if width < 400 else 1}
     tab.call("Emulation.setDeviceMetricsOverride", mobile=False, **size)
-    features = {"prefers-reduced-motion": "reduce"}
-    if theme:
-        features |= {"forced-colors": "active", "prefers-color-scheme": theme}
+    features = {
+        "prefers-reduced-motion": "reduce",
+        "prefers-color-scheme": theme,
+        "forced-colors": "active" if is_high_contrast else "none",
+    }
     tab.call("Emulation.setEmulatedMedia", features=[{"name": k, "value": v} for k, v in features.items()])
 
 
