@@ -78,7 +78,7 @@ Only tested:
 - The book's keys and focus, its fit at 390 pixels, and that a copy that's cut short anywhere is refused. A script in test/ saves and loads 2,000 games, times the book's opening, and removes one.
 - The picture. Tests read back pixels of the nuts, samples, streams, ticks and gold in every portion, and of the puddles, hint trails, red figures and a few numerals in a Nibble.
 - The lettering at 390 pixels. A script in test/ measures every text that's painted, on a crowded sheet and a soaked one of each portion, in the fonts of the machine that runs it.
-- Contrast. A script in test/ measures it in screenshots, in Chromium's two high-contrast themes.
+- Contrast. Scripts in test/ measure it in screenshots, for Chromium's two high-contrast themes, and for the warning of a failed save over each dialog.
 
 Checked at run time: a saved sheet is ignored as it's read if it has a nut on the rim or beside another, and no sheet is saved that's the wrong size or has a mark on a sample.
 
@@ -99,6 +99,7 @@ The owner has settled these:
 - A damaged saved sheet shows blank, and the next mark replaces it.
 - A hint's question stays above its answer for as long as that shows, even if it finishes the puzzle.
 - In a window 390 pixels wide, every figure, letter and tag on the board is in a font of at least 10 CSS pixels. None covers another or is cut off, and the page doesn't scroll sideways. The word "gets" goes where it doesn't fit.
+- The warning of a failed save has a contrast of at least 4.5 to 1, whichever dialog is open.
 - In a high-contrast theme, light or dark, every figure and letter that's drawn straight on the page's background has a contrast of at least 4.5 to 1. The picture keeps a dark backing there, so its red figures stay red.
 - A finish is never called unaided if a hint came first, whatever you undo, clear, reload or load. Hints in every tab add to one count.
 - Loading a copy never takes away or changes a mark, loses a finish or lowers a count, and loading it twice is the same as once. You stay on your puzzle, whose Undo ends only if its marks change.

@@ -141,6 +141,9 @@ button { touch-action: manipulation }
 .number-box label { display: flex; align-items: center; gap: 0.75rem }
 .number-box input { width: 5rem; text-align: center }
 
+/* A notice moves into any open dialog, where it would take the color of the header's paragraphs. */
+#notices p { color: inherit }
+
 dialog.help { width: min(48rem, 100vw - 1.5rem); max-width: none; text-align: start }
 .help h2, .book h2 { margin: 0; color: var(--gold); font: italic 700 1.8rem var(--font-heading) }
 .help h3 { margin: 0 0 0.5rem; font: 700 1.25rem var(--font-heading) }
