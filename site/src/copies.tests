@@ -199,3 +199,19 @@ test "a removed puzzle's hints travel without a row, and don't end Undo there" {
   click_cells(tab, "D1 C2 D3")
   expect verdict(tab) == "Finished with 1 hint."
 }
+
+const not_stored = "The copy couldn't be saved on this device."
+
+test "a copy isn't called loaded while the disk is full" {
+  set_time_limit(120s)
+  copied = copy_with("B1", 0).replace("nibble-1", "nibble-2")
+  tab = open_game()
+  tab.set_storage_full(true)
+  always(() => not tab.is_visible(loaded), () => { expect load(tab, copied.bytes) == not_stored })
+
+  tab.set_storage_full(false)
+  tab.reload()
+  expect load(tab, copied.bytes) == loaded
+  tab.reload()
+  expect book_rows(tab) == ["No. 2: 1 nut shaded"]
+}
