@@ -1,10 +1,14 @@
 #!/usr/bin/env python3
-"""When the browser refuses every save, the page says so in words that can be read."""
+"""When the browser refuses every save, the page says so in words that can be read. A copy is called
+loaded only once it's stored."""
 from support import contrast
 from support.chromium import open_tab
-from support.playing import nibble, says
+from support.playing import (
+    LOADED, book_rows, choose_copy, nibble, saved_game, says, write_copy,
+)
 
 WARNING = "Your changes couldn't be saved on this device."
+NOT_STORED = "The copy couldn't be saved on this device."
 
 BUTTONS_FOR_EVERY_DIALOG = [
     "How to play", "Close", "Start over", "Keep", "Order book", "Remove Nibble no. 1", "Keep", "Close",
@@ -13,6 +17,21 @@ BUTTONS_FOR_EVERY_DIALOG = [
 FILL_DISK = contrast.PRELUDE + """
     IDBObjectStore.prototype.put = () => {
         throw new DOMException('The disk is full.', 'QuotaExceededError')
+    }
+"""
+
+# A real disk may take its time, and refuse only at the end. Each write goes on until it's given an
+# `ending`.
+STALL_DISK = contrast.PRELUDE + """
+    const put = IDBObjectStore.prototype.put
+    IDBObjectStore.prototype.put = function (...args) {
+        const stall = () => {
+            window.isWriting = true
+            if (window.ending == 'abort') this.transaction.abort()
+            else if (window.ending != 'commit') this.count().onsuccess = stall
+        }
+        stall()
+        return put.apply(this, args)
     }
 """
 
@@ -33,3 +52,20 @@ with open_tab() as tab:
             for name in BUTTONS_FOR_EVERY_DIALOG:
                 tab.click(name)
                 expect_warning_to_be_legible(tab, name, device, is_high_contrast)
+
+copied = write_copy({"nibble-2": saved_game(nuts="B1")})
+for ending, said, rows in [("abort", NOT_STORED, []), ("commit", LOADED, ["No. 2: 1 nut shaded"])]:
+    with open_tab() as tab:
+        tab.visit(nibble(1), STALL_DISK)
+        tab.click("Order book")
+        choose_copy(tab, copied)
+        tab.expect("window.isWriting", "a write")
+        contrast.photograph(tab)
+        assert tab.run(says("Loading the copy…")), "the load ended before its write"
+        tab.run(f"ending = '{ending}'")
+        tab.expect(says(said), said)
+        contrast.photograph(tab)
+        assert not contrast.faint(tab.run("wordsIn('.outcome')"))
+        tab.visit(nibble(1))
+        tab.click("Order book")
+        assert book_rows(tab) == rows

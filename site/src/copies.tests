@@ -215,3 +215,24 @@ test "a copy isn't called loaded while the disk is full" {
   tab.reload()
   expect book_rows(tab) == ["No. 2: 1 nut shaded"]
 }
+
+// Either way, the tab may already show the copy's mark without having stored it.
+type Earlier = nothing | failed_load | failed_mark
+
+test "a copy is there after a reload exactly if the book says that it's loaded" {
+  set_time_limit(120s)
+  (earlier, has_room) = (Earlier.all[each(0..3)], each(false, true))
+  copied = copy_with("B1", 0).bytes
+  tab = open_game()
+  tab.set_storage_full(true)
+  match earlier {
+    :nothing => {}
+    :failed_load => _ = load(tab, copied)
+    :failed_mark => click_cells(tab, "B1")
+  }
+
+  tab.set_storage_full(not has_room)
+  said = load(tab, copied)
+  tab.reload()
+  expect (said, nuts(tab)) == if has_room { (loaded, "B1") } else { (not_stored, "") }
+}
