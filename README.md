@@ -103,6 +103,8 @@ The owner has settled these:
 - In a high-contrast theme, light or dark, every figure and letter that's drawn straight on the page's background has a contrast of at least 4.5 to 1. The picture keeps a dark backing there, so its red figures stay red.
 - A finish is never called unaided if a hint came first, whatever you undo, clear, reload or load. Hints in every tab add to one count.
 - Loading a copy never takes away or changes a mark, loses a finish or lowers a count, and loading it twice is the same as once. You stay on your puzzle, whose Undo ends only if its marks change.
+- If you play in one tab while another loads a copy, the outcome is as if your move and the load had come one after the other. Play is never held up for a load.
+- The book says "The copy is loaded." only once it's stored, and otherwise "The copy couldn't be saved on this device."
 - A file that's cut short or isn't a copy changes nothing. A sheet in a copy that doesn't fit its puzzle is treated as a damaged saved one.
 - No key marks the slab or takes a hint while the book is open. It fits a window 390 pixels wide, and opens within a second with 2,000 games.
 - An *unread visit* is one in which the page has said "Your saved games couldn't be read". Until it's reloaded, it won't save a copy, load one or remove a puzzle, and its book keeps the warning, even if the games are read after all.
@@ -125,6 +127,8 @@ These were chosen in building it:
 - If the browser won't read the saved games, the page says so. You can still play, but those marks last only until a reload. Such a finish is just "Finished.", and its hints are added to the puzzle's count as soon as any tab can read that.
 - A damaged game keeps its finish, unless it's saved in this browser and can't be read at all, as when it has a nut on the rim. A counted hint replaces its sheet, as a mark does.
 - Only baking a puzzle shows whether a saved sheet has a mark on a sample, and that takes up to 60 ms. So the book opens first, and then corrects such a row as it checks them in the background, from the top. Loading a copy bakes only the puzzles that you've played and whose sheets differ, and says "Loading the copy…" meanwhile.
+- A load is stored whole or not at all, and its games show only once it's stored. If it fails after you've closed the book, the book says so when it's next opened.
+- A load is stored apart from your own moves, and the two are merged as they're read. So a move comes before any load that its tab hadn't yet heard of. Only the games that a copy changes are stored, and they stay on the device.
 - A copy carries the marks of the last counted hint, so asking again with those is free there too, unless that browser has a last hint of its own.
 - A removed puzzle keeps its count, known or not, and a copy carries that, since nothing lowers a count. Its last counted hint is still free, and even that brings the row back.
 - A copy with no marks for a removed puzzle brings its row back only if it has a finish, or is begun with more hints than you've had here. A puzzle that was removed in the copy keeps any row that it has here.
@@ -143,7 +147,7 @@ The page is all in site/src, with tests beside the files that they check.
 | Checking puzzles, for tests and the slow run | audit |
 | Deduction and hints | knowledge, stretch, deduce, hint, wording, trail |
 | The page's state | game, hand, coach, commands, pantry, address, numbering |
-| The order book and its copies | book, parcel, oven |
+| The order book and its copies | book, parcel, loads, oven |
 | The picture | layout, tracing, streams, paint/ |
 | The views | app, board, toolbox, menu, help, order_book, copies |
 

@@ -4,7 +4,7 @@ loaded only once it's stored."""
 from support import contrast
 from support.chromium import open_tab
 from support.playing import (
-    LOADED, book_rows, choose_copy, nibble, saved_game, says, write_copy,
+    LOADED, STALL_DISK, book_rows, choose_copy, nibble, saved_game, says, write_copy,
 )
 
 WARNING = "Your changes couldn't be saved on this device."
@@ -17,21 +17,6 @@ BUTTONS_FOR_EVERY_DIALOG = [
 FILL_DISK = contrast.PRELUDE + """
     IDBObjectStore.prototype.put = () => {
         throw new DOMException('The disk is full.', 'QuotaExceededError')
-    }
-"""
-
-# A real disk may take its time, and refuse only at the end. Each write goes on until it's given an
-# `ending`.
-STALL_DISK = contrast.PRELUDE + """
-    const put = IDBObjectStore.prototype.put
-    IDBObjectStore.prototype.put = function (...args) {
-        const stall = () => {
-            window.isWriting = true
-            if (window.ending == 'abort') this.transaction.abort()
-            else if (window.ending != 'commit') this.count().onsuccess = stall
-        }
-        stall()
-        return put.apply(this, args)
     }
 """
 
@@ -56,7 +41,7 @@ with open_tab() as tab:
 copied = write_copy({"nibble-2": saved_game(nuts="B1")})
 for ending, said, rows in [("abort", NOT_STORED, []), ("commit", LOADED, ["No. 2: 1 nut shaded"])]:
     with open_tab() as tab:
-        tab.visit(nibble(1), STALL_DISK)
+        tab.visit(nibble(1), contrast.PRELUDE + STALL_DISK)
         tab.click("Order book")
         choose_copy(tab, copied)
         tab.expect("window.isWriting", "a write")

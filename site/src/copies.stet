@@ -2,24 +2,29 @@
 import icons { Icon }
 import uploads
 import ./game
+import ./loads
 import ./oven
 import ./parcel
 
 table Outcome | words: Str {
   loading     | "Loading the copy…"
   loaded      | "The copy is loaded."
+  not_stored  | "The copy couldn't be saved on this device."
   refused     | "That file isn't a copy of an order book."
 }
 
 var outcome: Outcome? = none
 
 pub view CopyButtons() {
+  // A copy that couldn't be saved after the book was closed is reported when it's next opened.
   task forget_last_outcome {
-    if not load_copy.running { @outcome = none }
+    if not load_copy.running and @outcome != :not_stored { @outcome = none }
+    on_exit(() => if @outcome == :not_stored { @outcome = none })
+    await until false
   }
 
   <div class="choices">
-    <button disabled={not game.has_all_games} on.click={save_copy()}>
+    <button disabled={not game.has_all_games} on.click={await save_copy()}>
       <Icon name={icons.download}/>"Save a copy"
     </button>
     <uploads.FileButton
@@ -30,7 +35,7 @@ pub view CopyButtons() {
       <Icon name={icons.upload}/>"Load a copy"
     </uploads.FileButton>
   </div>
-  <p class="outcome" class.warning={@outcome == :refused} role="status">
+  <p class="outcome" class.warning={@outcome is some(:not_stored | :refused)} role="status">
     if @outcome is some(outcome) {
       {outcome.words}
     } else {
@@ -40,6 +45,9 @@ pub view CopyButtons() {
 }
 
 fn save_copy() {
+  // Another tab's load may be stored, and not yet read here.
+  await loads.read()
+  if not game.has_all_games { return }
   games = Map.of(game.played_orders(), order => (order, game.game_of(order)))
   Files.download(Files.from_bytes("syrup-order-book.json", "application/json", parcel.pack(games)))
 }
@@ -58,6 +66,5 @@ action load_copy(file: File) {
     if game.game_of(order).clashes_with(copied, order.portion.shape()) { await oven.prepare(order) }
   }
 
-  // If the saved games can't be read, the book says that instead.
-  @outcome = if game.merge(copies) { :loaded } else { none }
+  @outcome = if await game.merge(copies) { :loaded } else { :not_stored }
 }

@@ -1,11 +1,13 @@
 // The game in progress: which puzzle it is, and what the player has marked.
+import format
 import storage
 import extra/undo
 import ./address
 import ./bakery { Order, Portion, bake }
 import ./hint { Hint }
+import ./loads
 import ./oven
-import ./pantry { Habits, SavedGame, Tally, key_of, order_of }
+import ./pantry { CopiedGame, Habits, PlayedGame, SavedGame, Tally, key_of, order_of }
 import ./sheet { Sheet }
 import ./tracing { Tracing }
 import ./trial { is_answer }
@@ -17,7 +19,7 @@ var last_made: Sheet? = none
 
 live habits = storage.slot("habits", Habits {})
 
-live games = storage.records<SavedGame>("games", on.outside_change: drop_stale_history())
+live games = storage.records<PlayedGame>("games", on.outside_change: drop_stale_history())
 
 // A game's save takes a moment, and may be refused or overwritten by another tab's. So each hint is
 // also tallied here, at once, or a reload could forget it and call the finish unaided.
@@ -40,8 +42,9 @@ pub live hidden_nuts = @puzzle.slab.nut_cells().size
 
 pub live current = game_of(@order).checked(@clues)
 
-live is_refused = @games.is_unavailable
-live is_read = not @games.is_loading and not @is_refused
+live is_loading = @games.is_loading or loads.is_loading
+live is_refused = @games.is_unavailable or loads.is_unavailable
+live is_read = not @is_loading and not @is_refused
 pub live can_save = not @is_refused and not @unsaved.has(key_of(@order))
 
 // It lasts until a reload, since an unsaved game would hide a saved one that's read later.
@@ -54,12 +57,30 @@ live is_begun = @current.is_begun()
 pub live tracing = Tracing(@clues.spoonfuls, @sheet.nuts())
 pub live is_solved = is_answer(@clues, @sheet.nuts())
 
-pub live solved_count = @unsaved.count((_, game) => game.was_solved)
-  + @games.all.count((name, game) => game.was_solved and @unsaved.get(name)?.was_solved != true)
+live other_finishes =
+  Set.of(loads.finished_keys + @unsaved.keys().filter(key => @unsaved[key].was_solved))
+
+live own_finish_count =
+  @games.all.count((key, played) => played.game.value.was_solved and not @other_finishes.has(key))
+
+pub live solved_count = if @is_loading { 0 } else { @own_finish_count + @other_finishes.size }
 
 pub live shows_syrup = @habits.value.shows_syrup
 
 task note_first_order { note_order() }
+
+// A browser that reads the games again may read the loads too.
+task read_loads {
+  restart on @games.is_unavailable
+
+  loads.read_soon()
+}
+
+task drop_history_on_load {
+  restart on loads.count
+
+  drop_stale_history()
+}
 
 task note_refusal {
   run while @is_refused
@@ -104,7 +125,7 @@ pub fn show_syrup(is_shown: Bool) { @habits.change(it => it.shows_syrup = is_sho
 // Gives the next hint, and counts it.
 pub fn take_hint() -> Hint? {
   // Until the saved games have loaded, there's no count to add it to.
-  if @is_solved or @games.is_loading { return none }
+  if @is_solved or @is_loading { return none }
   next = try hint.next_hint(@puzzle, @sheet)
   var game = @current
   if game.count_hint() {
@@ -127,7 +148,7 @@ pub fn take_hint() -> Hint? {
 // Replaces the sheet, as one step that can be undone.
 pub fn change_to(take changed: Sheet) {
   // A mark that was made before the saved games had loaded would replace one of them.
-  if changed == @sheet or @games.is_loading { return }
+  if changed == @sheet or @is_loading { return }
   @history.record(@sheet)
   save(changed)
 }
@@ -161,12 +182,22 @@ fn keep(take game: SavedGame) {
   if not game.suits(@clues) { panic("no move marks a sample, or changes the sheet's size") }
 
   if @can_save {
-    @games.set(key_of(@order), game)
+    store(@order, game)
   } else {
     // The game that couldn't be read may have had any number of hints.
     @unsaved[key_of(@order)] = SavedGame { ..game, hints: none }
   }
 }
+
+// The game has to have been made from what `stored_game` gives now.
+fn store(order: Order, take game: SavedGame) {
+  key = key_of(order)
+  earlier = included_loads(key)
+  included = earlier + loads.of(key, earlier).map(((name, _)) => name)
+  @games.set(key, PlayedGame { game: format.Flat(game), loads: included })
+}
+
+fn included_loads(key: Str) -> List<Text> { @games.all.get(key)?.loads else [] }
 
 // Takes a puzzle off the book and clears its marks. Another tab may have finished it since the
 // player chose it, and then it stays.
@@ -177,34 +208,51 @@ pub fn remove(order: Order) {
   // Unchecked, a damaged game would lose its bad mark, and its count would be known again.
   var game = stored_game(order).checked(baked)
   game.remove(baked.shape)
-  @games.set(key_of(order), game)
+  store(order, game)
   if order == @order { @history.clear() }
 }
 
-// Merges a copy's games into these, all at once. Returns false, and does nothing, if it might
-// replace one that hasn't been read.
+// Merges a copy's games into these, all at once. Returns false, and changes nothing, unless they've
+// been stored.
 pub fn merge(copies: Map<Order, SavedGame>) -> Bool {
-  if not @has_all_games { return false }
-  for order, copied in copies {
-    stored = stored_game(order)
-    loaded = merged(order, stored, copied)
-    if loaded != stored { @games.set(key_of(order), loaded) }
-  }
+  claim store never called
 
-  drop_stale_history()
-  true
+  await loads.add(() => if @has_all_games { news_in(copies) } else { none })
 }
 
-fn merged(order: Order, mine: SavedGame, copied: SavedGame) -> SavedGame {
-  if not mine.clashes_with(copied, order.portion.shape()) { return mine.merged_with(copied) }
+// Leaves out the games that would change nothing, so that storage doesn't grow with every load.
+fn news_in(copies: Map<Order, SavedGame>) -> Map<Text, CopiedGame> {
+  var news = Map<Text, CopiedGame>()
+  for order, copied in copies {
+    mine = stored_game(order)
+    loaded = merged(order, mine, CopiedGame { game: copied })
+
+    // Unless my games are all on disk, only the copy may bring this one back after a reload.
+    if loaded == mine and @games.is_saved { continue }
+    clash = if mine.clashes_with(copied, order.portion.shape()) {
+      some((mine, loaded))
+    } else {
+      none
+    }
+
+    news[key_of(order)] = CopiedGame { game: copied, clash }
+  }
+
+  news
+}
+
+fn merged(order: Order, mine: SavedGame, copied: CopiedGame) -> SavedGame {
+  if copied.clash is some((before, after)) and before == mine { return after }
+  theirs = copied.game
+  if not mine.clashes_with(theirs, order.portion.shape()) { return mine.merged_with(theirs) }
   baked = oven.clues_of(order)
-  mine.checked(baked).merged_with(copied.checked(baked))
+  mine.checked(baked).merged_with(theirs.checked(baked))
 }
 
 pub fn played_orders() -> List<Order> {
   // Without its saved game, a tallied puzzle would look blank and unfinished.
   tallied = if @is_read { @tally.value.hints.keys() } else { [] }
-  keys = @games.all.keys() + @games.unreadable + @unsaved.keys() + tallied
+  keys = @games.all.keys() + @games.unreadable + loads.keys + @unsaved.keys() + tallied
   Set.of(keys).keys().filter_map(key => order_of(key))
 }
 
@@ -221,14 +269,17 @@ pub fn game_of(order: Order) -> SavedGame {
 
 fn stored_game(order: Order) -> SavedGame {
   (key, shape) = (key_of(order), order.portion.shape())
-  var game = @games.all.get(key)
+  if @is_loading { return SavedGame.unplayed(shape) }
+  var game = @games.all.get(key)?.game.value
     else if @games.unreadable.has(key) {
       SavedGame.damaged(shape, false)
     } else {
       SavedGame.unplayed(shape)
     }
 
-  if not game.sheet.is_sized(shape) { return SavedGame.damaged(shape, game.was_solved) }
+  if not game.sheet.is_sized(shape) { game = SavedGame.damaged(shape, game.was_solved) }
   game.catch_up(@tally.value.of(order))
+  for (_, copied) in loads.of(key, included_loads(key)) { game = merged(order, copy game, copied) }
+
   game
 }

@@ -1,4 +1,5 @@
 // What the browser keeps between visits.
+import format
 import json { Json }
 import ./bakery { Order, OrderNumber, Portion }
 import ./cell { Shape }
@@ -197,6 +198,27 @@ pub proof fn loading_does_no_harm(mine: SavedGame, copied: SavedGame, clues: Clu
       and loaded.merged_with(offered) == loaded
   }
 }
+
+// A game as its last move left it.
+pub data PlayedGame {
+  game: format.Flat<SavedGame>,
+
+  // The names of the loads that were part of it by then. Any other is merged in as it's read.
+  loads: List<Text> = [],
+}
+
+PlayedGame is Json
+
+// A copy's game, as it's stored when the copy is loaded.
+pub data CopiedGame {
+  game: SavedGame,
+
+  // If it clashed with mine, this has mine and what the two made, which saves baking the puzzle
+  // each time that it's read.
+  clash: (SavedGame, SavedGame)? = none,
+}
+
+CopiedGame is Json
 
 pub data Tally {
   // How many hints each puzzle has had, at least, by its key.

@@ -23,6 +23,21 @@ REFUSE_READS = """
     }
 """
 
+# A real disk may take its time, and refuse only at the end. Each write goes on until it's given an
+# `ending`.
+STALL_DISK = """
+    const put = IDBObjectStore.prototype.put
+    IDBObjectStore.prototype.put = function (...args) {
+        const stall = () => {
+            window.isWriting = true
+            if (window.ending == 'abort') this.transaction.abort()
+            else if (window.ending != 'commit') this.count().onsuccess = stall
+        }
+        stall()
+        return put.apply(this, args)
+    }
+"""
+
 files = tempfile.TemporaryDirectory()
 
 
