@@ -38,7 +38,7 @@ games = {
 # C3 is one of this puzzle's samples, which only baking it can show.
 games["nibble-1"]["sheet"]["marks"][2][2]["shade"] = "pastry"
 
-with open_tab() as tab:
+with open_tab(is_timed=True) as tab:
     given = write_copy(games)
     tab.visit("/?portion=feast&number=9999")
     tab.click("Order book")

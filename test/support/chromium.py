@@ -95,7 +95,18 @@ class Tab:
 
 
 @contextlib.contextmanager
-def open_tab():
+def share_machine(is_timed):
+    """Scripts run side by side, so one that's timed waits until no other has a browser open."""
+    site = os.open(os.environ["SITE"], os.O_RDONLY)
+    try:
+        fcntl.flock(site, fcntl.LOCK_EX if is_timed else fcntl.LOCK_SH)
+        yield
+    finally:
+        os.close(site)
+
+
+@contextlib.contextmanager
+def open_tab(is_timed=False):
     handler = functools.partial(QuietHandler, directory=os.environ["SITE"])
     server = http.server.ThreadingHTTPServer(("127.0.0.1", 0), handler)
     program = os.environ.get("CHROME_PATH") or os.environ.get("CHROME") or shutil.which("chromium")
@@ -109,7 +120,7 @@ def open_tab():
         os.dup2(ends[0], 3)
         os.dup2(ends[1], 4)
 
-    with tempfile.TemporaryDirectory(ignore_cleanup_errors=True) as profile:
+    with share_machine(is_timed), tempfile.TemporaryDirectory(ignore_cleanup_errors=True) as profile:
         flags = ["--headless", "--remote-debugging-pipe", f"--user-data-dir={profile}"]
         if os.environ.get("STET_NO_BROWSER_SANDBOX") == "1":
             flags.append("--no-sandbox")
