@@ -7,11 +7,8 @@ import json
 
 from support.chromium import open_tab
 from support.playing import (
-    free_cells, load_copy, nibble, save_copy, saved_game, wait_for_games, write_copy,
+    DEAFEN, free_cells, load_copy, nibble, save_copy, saved_game, wait_for_games, write_copy,
 )
-
-# Tabs tell each other of a save by way of localStorage.
-DEAFEN = "addEventListener('storage', event => window.isDeaf && event.stopImmediatePropagation(), true)"
 
 EARLIER = ["nothing", "cross", "hint"]
 MOVES = ["cross", "hint", "start over", "remove"]

@@ -236,3 +236,54 @@ test "a copy is there after a reload exactly if the book says that it's loaded" 
   tab.reload()
   expect (said, nuts(tab)) == if has_room { (loaded, "B1") } else { (not_stored, "") }
 }
+
+test "a failure that comes after the book is closed is told once it's opened" {
+  set_time_limit(120s)
+  tab = open_game()
+  click_cells(tab, "D1")
+  tab.set_storage_full(true)
+  tab.add_file("copy.json", "application/json", copy_with("B1", 2).bytes)
+  tab.click("Order book")
+  tab.type(css(".book input[type=file]"), "copy.json")
+  expect tab.is_visible("Loading the copy…")
+  tab.click("Close")
+  test_tabs.wait(1s)
+  for is_first_look in [true, false] {
+    tab.click("Order book")
+    expect tab.is_visible(not_stored) == is_first_look
+    expect book_lines(tab)[1] == "No. 1: 1 nut shaded"
+    tab.click("Close")
+  }
+}
+
+test "a copy's marks stay cleared after a reload, and its finish is counted once" {
+  set_time_limit(120s)
+  was_solved = each(false, true)
+  tab = open_game()
+  expect load(tab, copy_with("B1", 2, was_solved: was_solved).bytes) == loaded
+  expect tab.is_visible("1 finished in all") == was_solved
+  if was_solved { start_over(tab) } else { remove(tab, "Nibble no. 1") }
+  tab.reload()
+  expect nuts(tab) == "" and tab.is_visible("1 finished in all") == was_solved
+  expect book_rows(tab).join("") == if was_solved { "No. 1: finished with 2 hints" } else { "" }
+}
+
+test "a copy that changes nothing takes no room" {
+  set_time_limit(120s)
+  tab = open_game()
+  click_cells(tab, "D1")
+  for is_full in [false, true] {
+    tab.set_storage_full(is_full)
+    expect load(tab, copy_with("B1", 2).bytes) == loaded
+  }
+}
+
+test "a stored load that's damaged doesn't stop play, or the next load" {
+  set_time_limit(120s)
+  tab = open_game()
+  tab.store_file("loads/000000000-crumbs", [0xff, 0xfe])
+  expect load(tab, copy_with("B1", 2).bytes) == loaded
+  click_cells(tab, "D1")
+  tab.reload()
+  expect book_rows(tab) == ["No. 1: 2 nuts shaded, 2 hints"]
+}

@@ -38,6 +38,9 @@ STALL_DISK = """
     }
 """
 
+# Tabs tell each other of a save by way of localStorage.
+DEAFEN = "addEventListener('storage', event => window.isDeaf && event.stopImmediatePropagation(), true)"
+
 files = tempfile.TemporaryDirectory()
 
 
