@@ -287,3 +287,18 @@ test "a stored load that's damaged doesn't stop play, or the next load" {
   tab.reload()
   expect book_rows(tab) == ["No. 1: 2 nuts shaded, 2 hints"]
 }
+
+test "a counted hint's question gets a moment to be seen before a load takes it away" {
+  set_time_limit(120s)
+  player = open_game()
+  loader = if each(false, true) { player } else { open_game() }
+  press_h(player, 1)
+  loader.add_file("copy.json", "application/json", copy_with("D1 C2 D3", 0, was_solved: true).bytes)
+  loader.click("Order book")
+  loader.type(css(".book input[type=file]"), "copy.json")
+  loader.click("Close")
+  test_tabs.wait(500ms)
+  expect player.is_visible("Show me")
+  test_tabs.wait(500ms)
+  expect verdict(player) == "Finished with 1 hint."
+}
