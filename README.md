@@ -128,7 +128,7 @@ These were chosen in building it:
 - A damaged game keeps its finish, unless it's saved in this browser and can't be read at all, as when it has a nut on the rim. A counted hint replaces its sheet, as a mark does.
 - Only baking a puzzle shows whether a saved sheet has a mark on a sample, and that takes up to 60 ms. So the book opens first, and then corrects such a row as it checks them in the background, from the top. Loading a copy bakes only the puzzles that you've played and whose sheets differ, and says "Loading the copy…" meanwhile.
 - A load is stored whole or not at all, and its games show only once it's stored. If it fails after you've closed the book, the book says so when it's next opened.
-- A load is stored apart from your own moves, and the two are merged as they're read. So a move comes before any load that its tab hadn't yet heard of. Only the games that a copy changes are stored, and they stay on the device.
+- A load is stored apart from your own moves, and the two are merged as they're read. So a move comes before any load that its tab hadn't yet heard of. A load waits to show until a counted hint's question has had three quarters of a second. Only the games that a copy changes are stored, and they stay on the device.
 - A copy carries the marks of the last counted hint, so asking again with those is free there too, unless that browser has a last hint of its own.
 - A removed puzzle keeps its count, known or not, and a copy carries that, since nothing lowers a count. Its last counted hint is still free, and even that brings the row back.
 - A copy with no marks for a removed puzzle brings its row back only if it has a finish, or is begun with more hints than you've had here. A puzzle that was removed in the copy keeps any row that it has here.

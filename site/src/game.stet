@@ -136,6 +136,8 @@ pub fn take_hint() -> Hint? {
       @tally.change(it => it.owe_hint(asked))
     }
 
+    // A load could otherwise change the marks, and take the question away before it's been seen.
+    loads.hold_back()
     keep(game)
   } else if @current.is_removed {
     // Even a free hint puts the puzzle back in the book.
@@ -172,6 +174,7 @@ pub fn step_forward() {
 
 fn save(take changed: Sheet) {
   was_solved = @current.was_solved or is_answer(@clues, changed.nuts())
+  loads.hold_back.stop()
   @last_made = changed
   @is_stand_in = false
   keep(SavedGame { ..@current, sheet: changed, was_solved, is_removed: false })

@@ -56,10 +56,22 @@ fn take_in_files() -> Bool {
     bytes = await Files.read_bytes(file) else return false
 
     // A damaged file mustn't keep the rest from being read.
-    @loads[name] = json.try_decode<Load>(bytes.utf8_lossy()) else Load { games: Map() }
+    await show(name, json.try_decode<Load>(bytes.utf8_lossy()) else Load { games: Map() })
   }
 
   true
+}
+
+// Keeps any new load from showing for a moment.
+pub action hold_back() {
+  restart if running
+
+  await sleep(750ms)
+}
+
+fn show(name: Str, take load: Load) {
+  await until not hold_back.running
+  @loads[name] = load
 }
 
 // Stores a load, and returns whether it's on disk. `choose` gives its games, or none to give up.
@@ -91,6 +103,6 @@ fn write(take load: Load) -> Bool {
   name = "{folder}{@count.zero_pad(9)}-{page.uuid()}"
   file = Files.from_bytes("", "application/json", json.encode(load))
   if not await Storage.set_file(name, file) { return false }
-  @loads[name] = load
+  await show(name, load)
   true
 }
