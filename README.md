@@ -60,9 +60,10 @@ Proved about the count, the book, removals and copies, for one puzzle's game at 
 - Removing an unfinished game leaves it a blank sheet, no row and the same count. A finished one stays as it is. That its hints give it a row again once you've marked it, even if you undo the mark, is only tested.
 - "Another helping" is the portion's next unfinished puzzle, or just the next if all are finished. Finding which are finished is only tested.
 - Loading a copy keeps your sheet if it has any mark, and otherwise takes the copy's. It keeps a finish from either side, and the larger count, which is unknown if either is. Even if a sheet is damaged, it changes no mark that you could see, and loading it again changes nothing.
-- After a load, a game is begun only if it was begun here or in the copy. It has a row if either side has marks on an undamaged sheet. A row with only hints should stay too, but that isn't proved, and REVIEWS.md has a case where it goes. Whether a copy's hints bring back a removed row is only tested.
+- After a load, a game is begun only if it was begun here or in the copy. It has a row if either side has marks on an undamaged sheet. A row with only hints should stay too, but that isn't proved, and "Limits" below has a case where it goes. Whether a copy's hints bring back a removed row is only tested.
+- An unread visit's hints are added in full to an unfinished game's known count, and are then no longer owed. That the page notes each one, and adds them once the games are read, is only tested.
 
-Storing the games, writing and reading a copy's file, and play while the browser won't read the saved games, are only tested. REVIEWS.md lists bugs there.
+Storing the games and the loads, writing and reading a copy's file, and play in an unread visit, are only tested.
 
 The proofs don't rule out a panic or an endless loop. Apart from the wait for "Clear", they don't cover the page's buttons and keys, or the words that it shows.
 
@@ -75,6 +76,8 @@ Only tested:
 - No key marks the slab or takes a hint while you're asked about clearing it.
 - A game that the browser wouldn't read is never saved over, and the picture comes back if the browser wipes its canvases. The scripts in test/ cause both faults in Chromium.
 - An unread visit saves no copy, loads none and removes nothing. A script in test/ has the browser refuse as the page opens or later, and then relent.
+- A move and a load that overlap give the same games as one of their two orders. A script in test/ tries 48 mixes of an earlier game, a move and a copied game. Others race a real load of 2,000 games, load in two tabs at once, and close a tab in the middle of its load.
+- A copy that's called loaded is there after a reload, and one that couldn't be saved isn't, even if the disk refuses it only at the last moment.
 - The book's keys and focus, its fit at 390 pixels, and that a copy that's cut short anywhere is refused. A script in test/ saves and loads 2,000 games, times the book's opening, and removes one.
 - The picture. Tests read back pixels of the nuts, samples, streams, ticks and gold in every portion, and of the puddles, hint trails, red figures and a few numerals in a Nibble.
 - The lettering at 390 pixels. A script in test/ measures every text that's painted, on a crowded sheet and a soaked one of each portion, in the fonts of the machine that runs it.
@@ -125,7 +128,7 @@ These were chosen in building it:
 - The number box is emptied for each puzzle. Its refusal stays until a good number or a change of puzzle.
 - Lettering grows wherever the board is drawn small, until a cell has no more room. So a Feast's falls below 10 pixels in a window that's less than about 360 wide.
 - If the browser won't read the saved games, the page says so. You can still play, but those marks last only until a reload. Such a finish is just "Finished.", and its hints are added to the puzzle's count as soon as any tab can read that.
-- A damaged game keeps its finish, unless it's saved in this browser and can't be read at all, as when it has a nut on the rim. A counted hint replaces its sheet, as a mark does.
+- A damaged game keeps its finish, unless it can't be read at all (see "Limits"). A counted hint replaces its sheet, as a mark does.
 - Only baking a puzzle shows whether a saved sheet has a mark on a sample, and that takes up to 60 ms. So the book opens first, and then corrects such a row as it checks them in the background, from the top. Loading a copy bakes only the puzzles that you've played and whose sheets differ, and says "Loading the copy…" meanwhile.
 - A load is stored whole or not at all, and its games show only once it's stored. If it fails after you've closed the book, the book says so when it's next opened.
 - A load is stored apart from your own moves, and the two are merged as they're read. So a move comes before any load that its tab hadn't yet heard of. A load waits to show until a counted hint's question has had three quarters of a second. Only the games that a copy changes are stored, and they stay on the device.
@@ -135,6 +138,19 @@ These were chosen in building it:
 - If another tab finishes a puzzle while you're asked about removing it, "Clear" leaves it alone.
 - After a removal, the focus goes to the portion's next bin, or else its last, or else its heading.
 - In the book, the arrows, Home and End go from row to row, and Page Up and Page Down from portion to portion. Tab stops at each bin too. The present puzzle's row is bold, and an unaided finish has a star.
+
+## Limits
+
+The owner has accepted these:
+
+- Marks that an unread visit couldn't save stay in that tab until its reload, even if another tab removes the puzzle.
+- A row whose only hints came in an unread visit may go when a copy makes its count unknown.
+- A saved game that can't be read at all, as when it has a nut on the rim, loses its finish. It falls back on any marks and finish that loaded copies brought it.
+- A second tap half a second after the first is a real tap, whatever is under it by then, be that "Hint" or "Clear".
+
+There's no gap in which a move and a load can overwrite each other. But a browser only lets two loads take turns if the page is served over HTTPS, or from localhost. Otherwise, if two tabs load different marks for one blank sheet at the same time, each may show its own until a reload keeps one. No finish or count is lost by that.
+
+A tab that's still open from a version before loads were stored apart doesn't see new loads until it's reloaded.
 
 ## The code
 

@@ -1,5 +1,7 @@
 # Reviews
 
+Each bug and question below has since been fixed, or accepted under "Limits" in README.md.
+
 ## 2027-01-08, second review, at ab154e5
 
 One bug, which needs two tabs but no fault of the browser. The five in the review below are still open, since no code has changed.
