@@ -63,7 +63,7 @@ Proved about the count, the book, removals and copies, for one puzzle's game at 
 - After a load, a game is begun only if it was begun here or in the copy. It has a row if either side has marks on an undamaged sheet. A row with only hints should stay too, but that isn't proved, and "Limits" below has a case where it goes. Whether a copy's hints bring back a removed row is only tested.
 - An unread visit's hints are added in full to an unfinished game's known count, and are then no longer owed. That the page notes each one, and adds them once the games are read, is only tested.
 
-Storing the games and the loads, writing and reading a copy's file, and play in an unread visit, are only tested.
+Storing the games and the loads, finding the loads that a game still needs, reusing a load's stored result, writing and reading a copy's file, and play in an unread visit, are only tested.
 
 The proofs don't rule out a panic or an endless loop. Apart from the wait for "Clear", they don't cover the page's buttons and keys, or the words that it shows.
 
