@@ -1,4 +1,4 @@
-import ./fixtures { at, bake }
+import ./fixtures { at, sketched_slab }
 import ./slab { Slab }
 
 test "the model sees that a lone nut could be at any depth" {
@@ -9,7 +9,7 @@ test "the model sees that a lone nut could be at any depth" {
 }
 
 fn flaw_of(spoonfuls: List<Int>, sketch: Str) -> Flaw? {
-  slab = bake(spoonfuls, sketch)
+  slab = sketched_slab(spoonfuls, sketch)
   flaw_in(Puzzle { slab, clues: Clues(slab, []) })
 }
 

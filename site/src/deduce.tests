@@ -1,5 +1,5 @@
 import random
-import ./fixtures { at, bake, names }
+import ./fixtures { at, names, sketched_slab }
 import ./slab { Slab }
 
 fn nuts_found(known: Knowledge) -> Text {
@@ -15,12 +15,12 @@ fn is_true(finding: Finding, slab: Slab) -> Bool {
 }
 
 test "a cascade is solved from its puddles alone" {
-  known = solve(Clues(bake([1, 4, 4, 0, 5], ".o... ..o.."), []))
+  known = solve(Clues(sketched_slab([1, 4, 4, 0, 5], ".o... ..o.."), []))
   expect known.is_complete() and nuts_found(known) == "B1 C2"
 }
 
 test "a nut that could be at any depth isn't guessed at, until a sample settles it" {
-  slab = bake([1, 4, 1], "... .o. ...")
+  slab = sketched_slab([1, 4, 1], "... .o. ...")
   expect nuts_found(solve(Clues(slab, []))) == ""
   expect nuts_found(solve(Clues(slab, [at("B1"), at("A2")]))) == "B2"
 }

@@ -11,7 +11,7 @@ pub fn layers(sketch: Str) -> List<List<Bool>> {
   sketch.split(' ').list().map(layer => layer.bytes.map(letter => letter == 'o'))
 }
 
-pub fn bake(spoonfuls: List<Int>, sketch: Str) -> Slab {
+pub fn sketched_slab(spoonfuls: List<Int>, sketch: Str) -> Slab {
   var slab = Slab(spoonfuls)
   for layer in layers(sketch) { slab.add_layer(layer) }
 

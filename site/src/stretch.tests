@@ -1,12 +1,12 @@
 import ./clues { Clues }
-import ./fixtures { at, bake, names }
+import ./fixtures { at, names, sketched_slab }
 
 fn stretch_at(known: Knowledge, top: Str) -> Stretch {
   stretches(known).first_where(stretch => stretch.top == at(top)) else panic("no such stretch")
 }
 
 fn cascade(sampled: [Cell]) -> Knowledge {
-  Knowledge(Clues(bake([1, 4, 4, 0, 5], ".o... ..o.."), sampled))
+  Knowledge(Clues(sketched_slab([1, 4, 4, 0, 5], ".o... ..o.."), sampled))
 }
 
 test "a column on the rim can gain syrup, and can't lose any" {

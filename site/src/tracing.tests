@@ -1,10 +1,10 @@
 import random
-import ./bakery { Order, Portion }
-import ./fixtures { at, bake, layers }
+import ./bakery { Order, Portion, bake }
+import ./fixtures { at, layers, sketched_slab }
 import ./sheet { Sheet }
 
 fn report_on(sketch: Str) -> Text {
-  clues = Clues(bake([1, 4, 4, 0, 5], ".o... ..o.."), [at("C1"), at("D1")])
+  clues = Clues(sketched_slab([1, 4, 4, 0, 5], ".o... ..o.."), [at("C1"), at("D1")])
   Tracing(clues.spoonfuls, layers(sketch)).report(clues)
 }
 
@@ -16,7 +16,7 @@ expect report_on(".o... ...o.")
 
 // The first nibble's spoonfuls are 7, 5, 6, 4, 7 and 2.
 fn guess_at_nibble(sketch: Str) -> (List<Int>, Text) {
-  clues = bakery.bake(Order {}).clues
+  clues = bake(Order {}).clues
   tracing = Tracing(clues.spoonfuls, layers(sketch))
   (tracing.puddles(), tracing.report(clues))
 }
@@ -52,7 +52,7 @@ fn said_to_be_stuck(report: Str) -> Int {
 }
 
 test "a guess's puddles and the drops said to be stuck total what was poured" {
-  clues = bakery.bake(Order { portion: each(Portion.all) }).clues
+  clues = bake(Order { portion: each(Portion.all) }).clues
   var rng = random.new(1), sheet = Sheet(clues.shape)
   cells = clues.shape.cells()
   for _ in 0..500 {

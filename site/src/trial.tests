@@ -1,4 +1,4 @@
-import ./fixtures { at, bake, layers }
+import ./fixtures { at, layers, sketched_slab }
 
 test "the player's nuts steer the syrup, even if they're wrong" {
   expect pour([1, 4, 4, 2], layers("..o. .o..")) == [[1, 4, 4, 2], [1, 6, 0, 4], [4, 0, 3, 4]]
@@ -9,14 +9,14 @@ test "an odd amount leaves its spare drop on the nut" {
 }
 
 test "an answer has to match the samples as well as the puddles" {
-  clues = Clues(bake([1, 4, 1], "... .o."), [at("A1")])
+  clues = Clues(sketched_slab([1, 4, 1], "... .o."), [at("A1")])
   expect is_answer(clues, layers("... .o."))
   expect not is_answer(clues, layers(".o. ..."))
   expect not is_answer(clues, layers("... ..."))
 }
 
 test "a spare nut that no syrup reaches spoils an answer" {
-  clues = Clues(bake([1, 4, 1], ".o. ..."), [])
+  clues = Clues(sketched_slab([1, 4, 1], ".o. ..."), [])
   expect is_answer(clues, layers(".o. ..."))
   expect not is_answer(clues, layers(".o. .o."))
 }
