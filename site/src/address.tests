@@ -11,7 +11,10 @@ test "a link that names no puzzle says which one opened, until the next mark" {
   set_time_limit(120s)
   query = each(
     "portion=feast&number=10000",
+    "portion=slice&number=0",
+    "portion=slice&number=x",
     "portion=banquet&number=3",
+    "portion=pie&number=2",
     "portion=feast",
     "number=3",
     "number=",
@@ -47,4 +50,16 @@ test "the notice stays while nothing is marked, and goes for good with a change 
     tab.click(name)
     expect notice(tab) == ""
   }
+}
+
+// bakery.tests pins the puzzles in native code, and the page bakes them in JavaScript.
+test "an address opens the same puzzle in the browser" {
+  tab = open_game("/?portion=platter&number=9999")
+  expect tab.name_of(css("canvas"))
+    == "Spoonfuls: 9, 4, 8, 8, 8, 8, 8, 9, 8. Puddles: 16, 0, 6, 0, 17, 7, 8, 0, 16."
+  for (name, drops) in [("A4", 13), ("B1", 8), ("E4", 17), ("G4", 8)] {
+    expect tab.is_visible("{name}, sample of {drops}")
+  }
+
+  expect tab.count(css(".cells [aria-label*=sample]")) == 4
 }

@@ -1,6 +1,6 @@
 import test_tabs { BrowserTab, css }
 import ./playing {
-  cell, click_cells, color_in, headline, message, next_frame, open_game, start_over,
+  cell, click_cells, color_in, headline, message, next_frame, open_game, press_h, start_over,
 }
 
 with test_tabs
@@ -42,13 +42,13 @@ test "a hint goes when the player makes a mark, and the next one sees that mark"
 
 test "hints alone finish the puzzle, and more presses do no harm" {
   tab = open_game()
-  for _ in 0..13 { tab.press("h") }
+  press_h(tab, 13)
   expect headline(tab) == "Soaked through!"
 }
 
 test "a question stays above its answer, and they go together" {
   tab = open_game()
-  for _ in 0..6 { tab.press("h") }
+  press_h(tab, 6)
   expect paragraphs(tab) == [
     "Puddle E has 11 drops. Back up the column, spoon E has 7, and the spills known so far add 2. Where did the extra 2 come from?",
     "Only a nut alongside could spill that 2 in, and D1 is the one place left for it. So D1 is a nut.",
@@ -105,7 +105,7 @@ test "a hint that has gone stays away, however the marks return to what they wer
   tab = open_game()
   for detour in Detour.all {
     for presses in [1, 2] {
-      for _ in 0..presses { tab.press("h") }
+      press_h(tab, presses)
       expect tab.is_visible("Put it away")
       go_round(tab, detour)
       expect tab.is_visible("Hint") and not tab.is_visible("Put it away")

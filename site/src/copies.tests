@@ -1,9 +1,8 @@
 import test_tabs { BrowserTab, css }
-import ./bakery { Order }
-import ./fixtures { saved_text }
+import ./fixtures { copy_text, saved_text }
 import ./playing {
-  book_lines, book_rows, cell, click_cells, headline, open_game, press_h, remove, start_over,
-  verdict,
+  book_lines, book_rows, cell, click_cells, marked_cells, nuts, open_game, press_h, remove,
+  start_over, verdict,
 }
 
 with test_tabs
@@ -29,16 +28,9 @@ fn load(tab: BrowserTab, contents: [u8]) -> Text {
   said
 }
 
-fn nuts(tab: BrowserTab) -> Text {
-  cells = Order {}.portion.shape().cells().map(it => it.name())
-  cells.filter(name => tab.name_of(cell(name)).ends_with("nut")).join(" ")
-}
-
 // A copy of one nibble, whose game is given as its nuts and its count.
 fn copy_with(names: Str, hints: Int?, was_solved: Bool = false) -> Text {
-  `{"title":"Syrup Through the Layers: an order book","games":{"nibble-1":`
-    + saved_text(names, was_solved: was_solved, hints: hints)
-    + "}}"
+  copy_text([("nibble-1", saved_text(names, was_solved: was_solved, hints: hints))])
 }
 
 test "a copy has every game, even one that can't be read" {
@@ -77,8 +69,7 @@ test "a copy from another browser is merged, and loading it again changes nothin
   tab.reload()
   expect nuts(tab) == "B1"
   tab.click("Previous puzzle")
-  expect nuts(tab) == "D1"
-    and tab.count(css(".cells [aria-label*=',']:not([aria-label*=sample])")) == 1
+  expect nuts(tab) == "D1" and marked_cells(tab) == 1
 }
 
 test "a file that isn't a whole copy changes nothing" {
@@ -204,7 +195,7 @@ const not_stored = "The copy couldn't be saved on this device."
 
 test "a copy isn't called loaded while the disk is full" {
   set_time_limit(120s)
-  copied = copy_with("B1", 0).replace("nibble-1", "nibble-2")
+  copied = copy_text([("nibble-2", saved_text("B1", hints: 0))])
   tab = open_game()
   tab.set_storage_full(true)
   always(() => not tab.is_visible(loaded), () => { expect load(tab, copied.bytes) == not_stored })

@@ -32,3 +32,9 @@ pub fn saved_text(
   count = hints.map(it => `,"hints":` + "{it}") else ""
   `{"was_solved":` + "{was_solved}{count}" + `,"sheet":{"marks":[` + rows.join(",") + "]}}"
 }
+
+// A copy as the first version to save one wrote it. Each game is given as its key and its text.
+pub fn copy_text(games: [(Str, Text)]) -> Text {
+  members = games.map(((key, game)) => "\"{key}\":{game}")
+  `{"title":"Syrup Through the Layers: an order book","games":{` + members.join(",") + "}}"
+}

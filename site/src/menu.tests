@@ -1,5 +1,5 @@
 import test_tabs { BrowserTab, css }
-import ./playing { click_cells, headline, message, open_game, press_h, start_over }
+import ./playing { click_cells, headline, marked_cells, message, open_game, press_h, start_over }
 
 with test_tabs
 
@@ -69,25 +69,6 @@ test "the first puzzle follows the last" {
   expect tab.is_visible("Slice no. 1")
 }
 
-test "an address that names no puzzle opens the first" {
-  tab = open_game(
-    each("/?portion=pie&number=2", "/?portion=slice&number=0", "/?portion=slice&number=x")
-  )
-  expect tab.is_visible("Nibble no. 1")
-}
-
-// bakery.tests pins the puzzles in native code, and the page bakes them in JavaScript.
-test "an address opens the same puzzle in the browser" {
-  tab = open_game("/?portion=platter&number=9999")
-  expect tab.name_of(css("canvas"))
-    == "Spoonfuls: 9, 4, 8, 8, 8, 8, 8, 9, 8. Puddles: 16, 0, 6, 0, 17, 7, 8, 0, 16."
-  for (name, drops) in [("A4", 13), ("B1", 8), ("E4", 17), ("G4", 8)] {
-    expect tab.is_visible("{name}, sample of {drops}")
-  }
-
-  expect tab.count(css(".cells [aria-label*=sample]")) == 4
-}
-
 const refusal = "Puzzles are numbered 1 to 9999."
 
 // Presses each key in turn, since those are what could reach the slab.
@@ -99,10 +80,6 @@ fn enter_number(tab: BrowserTab, text: Str) {
 
   expect tab.value("Puzzle number") == text
   tab.press_in("Puzzle number", "enter")
-}
-
-fn marked_cells(tab: BrowserTab) -> Int {
-  tab.count(css(".cells [aria-label*=',']:not([aria-label*=sample])"))
 }
 
 test "the box opens a puzzle by its number, and each keeps its own marks" {

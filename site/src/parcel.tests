@@ -1,4 +1,4 @@
-import ./fixtures { at, saved_text }
+import ./fixtures { at, copy_text, saved_text }
 
 fn two_games() -> Map<Order, SavedGame> {
   feast = Order { portion: :feast, number: 9999 }
@@ -8,11 +8,6 @@ fn two_games() -> Map<Order, SavedGame> {
   games[feast] = game
   games[Order {}] = SavedGame.damaged(Order {}.portion.shape(), true)
   games
-}
-
-// A copy as the first version to save one wrote it.
-fn copy_of(key: Str, game: Str) -> Text {
-  `{"title":"Syrup Through the Layers: an order book","games":{"` + key + `":` + game + "}}"
 }
 
 test "a copy is read back as it was packed, even with no games" {
@@ -34,8 +29,8 @@ test "other files are refused" {
     `{"title":"Scores","games":{}}`,
     `{"title":"Syrup Through the Layers: an order book"}`,
     saved_text("B1"),
-    copy_of("pie-1", saved_text("B1")),
-    copy_of("nibble-1", "7"),
+    copy_text([("pie-1", saved_text("B1"))]),
+    copy_text([("nibble-1", "7")]),
   )
   expect unpack(text) is none
 }
@@ -48,7 +43,7 @@ test "a sheet that's the wrong size or breaks the rules is damaged, and its fini
     ("nibble-1", "B1 C1", 0),
   )
   written = saved_text(names, was_solved: true, hints: 2)
-  games = unpack(copy_of(key, written)) else panic("it's a copy")
+  games = unpack(copy_text([(key, written)])) else panic("it's a copy")
   game = games.values()[0]
   expect game.was_solved and game.sheet.nut_count() == nuts
   expect game.hints == if nuts == 0 { none } else { some(2) }

@@ -6,6 +6,7 @@
 //     3  .  . (2) o  .  .
 //        7  9  2  0 11  2
 import test_tabs { BrowserTab, TestColor, css, open_tab }
+import ./bakery { Portion }
 
 pub fn open_game(address: Str = "/", browser: Str = "tab") -> BrowserTab {
   tab = open_tab(address, browser: browser)
@@ -21,6 +22,17 @@ pub fn cell(name: Str) -> Text { css("#cell-{name}") }
 pub fn click_cells(tab: BrowserTab, names: Str) {
   for name in names.split(' ') { tab.click(cell(name)) }
   next_frame()
+}
+
+// The shaded cells, such as "D1 C2", if the open puzzle is a nibble.
+pub fn nuts(tab: BrowserTab) -> Text {
+  cells = Portion.nibble.shape().cells().map(it => it.name())
+  cells.filter(name => tab.name_of(cell(name)).ends_with("nut")).join(" ")
+}
+
+// How many cells have a nut, a cross or a penciled amount.
+pub fn marked_cells(tab: BrowserTab) -> Int {
+  tab.count(css(".cells [aria-label*=',']:not([aria-label*=sample])"))
 }
 
 pub fn start_over(tab: BrowserTab) {

@@ -2,15 +2,12 @@
 import test_tabs { BrowserTab, css }
 import ./fixtures { saved_text }
 import ./playing {
-  book_lines, book_rows, click_cells, open_game, press_h, remove, start_over, verdict,
+  book_lines, book_rows, click_cells, marked_cells, open_game, press_h, remove, start_over, verdict,
 }
 
 with test_tabs
 
-fn is_blank(tab: BrowserTab) -> Bool {
-  tab.count(css(".cells [aria-label*=',']:not([aria-label*=sample])")) == 0
-}
-
+fn is_blank(tab: BrowserTab) -> Bool { marked_cells(tab) == 0 }
 fn has_no_history(tab: BrowserTab) -> Bool { tab.is_disabled("Undo") and tab.is_disabled("Redo") }
 
 test "a removal takes one row and its marks, and lasts through a reload" {
