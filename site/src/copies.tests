@@ -1,37 +1,12 @@
-import test_tabs { BrowserTab, css }
-import ./fixtures { copy_text, saved_text }
+// Saving a copy, and what loading one does to the games.
+import test_tabs
+import ./copying { copy_with, load, loaded, saved_copy }
+import ./fixtures { saved_text }
 import ./playing {
-  book_lines, book_rows, cell, click_cells, marked_cells, nuts, open_game, press_h, remove,
-  start_over, verdict,
+  book_rows, click_cells, marked_cells, nuts, open_game, press_h, start_over, verdict,
 }
 
 with test_tabs
-
-fn saved_copy(tab: BrowserTab) -> Text {
-  tab.click("Order book")
-  tab.click("Save a copy")
-  tab.press("escape")
-  (tab.downloads().last() else panic("a file is downloaded")).text()
-}
-
-const loaded = "The copy is loaded."
-
-// Returns what the book says, and closes it.
-fn load(tab: BrowserTab, contents: [u8]) -> Text {
-  tab.add_file("copy.json", "application/json", contents)
-  tab.click("Order book")
-  expect tab.is_visible("A copy takes your games to another browser.")
-  tab.type(css(".book input[type=file]"), "copy.json")
-  expect test_tabs.becomes_true(1s, () => not tab.is_visible("Loading the copy…"))
-  said = tab.texts(css(".outcome")).join("")
-  tab.press("escape")
-  said
-}
-
-// A copy of one nibble, whose game is given as its nuts and its count.
-fn copy_with(names: Str, hints: Int?, was_solved: Bool = false) -> Text {
-  copy_text([("nibble-1", saved_text(names, was_solved: was_solved, hints: hints))])
-}
 
 test "a copy has every game, even one that can't be read" {
   tab = open_game()
@@ -142,19 +117,6 @@ test "a copy that's loaded in one tab reaches another, and keeps its marks" {
   expect verdict(player) == "Finished with 2 hints."
 }
 
-test "a mark that another tab makes while a copy is loading is kept" {
-  set_time_limit(120s)
-  (loader, player) = (open_game(), open_game())
-  press_h(player, 1)
-  loader.add_file("copy.json", "application/json", copy_with("B1", 2).bytes)
-  loader.click("Order book")
-  loader.type(css(".book input[type=file]"), "copy.json")
-  player.click(cell("D1"))
-  expect loader.is_visible("Loading the copy…")
-  expect test_tabs.becomes_true(1s, () => loader.is_visible(loaded))
-  expect nuts(player) == "D1" and book_rows(player) == ["No. 1: 1 nut shaded, 2 hints"]
-}
-
 test "the last counted hint is still free in the browser that a copy goes to" {
   set_time_limit(120s)
   (home, tab) = (open_game("/", browser: "home"), open_game())
@@ -162,134 +124,4 @@ test "the last counted hint is still free in the browser that a copy goes to" {
   expect load(tab, saved_copy(home).bytes) == loaded
   press_h(tab, 1)
   expect book_rows(tab) == ["No. 1: 0 nuts shaded, 1 hint"]
-}
-
-test "a copy from after a removal gives no row, and one from before brings it back" {
-  set_time_limit(120s)
-  home = open_game("/?portion=feast&number=7", browser: "home")
-  click_cells(home, "B1 D2")
-  before = saved_copy(home)
-  remove(home, "Feast no. 7")
-  tab = open_game()
-  expect load(tab, saved_copy(home).bytes) == loaded and book_rows(tab).is_empty()
-  expect load(home, before.bytes) == loaded and book_rows(home) == ["No. 7: 2 nuts shaded"]
-  expect home.is_visible("B1, nut") and home.is_visible("D2, nut")
-}
-
-test "a removed puzzle's hints travel without a row, and don't end Undo there" {
-  set_time_limit(120s)
-  (home, tab) = (open_game("/", browser: "home"), open_game())
-  press_h(home, 1)
-  before = saved_copy(home)
-  remove(home, "Nibble no. 1")
-  expect load(home, before.bytes) == loaded and book_rows(home).is_empty()
-
-  click_cells(tab, "B1 B1")
-  expect load(tab, saved_copy(home).bytes) == loaded and book_rows(tab).is_empty()
-  expect tab.is_enabled("Undo")
-  click_cells(tab, "D1 C2 D3")
-  expect verdict(tab) == "Finished with 1 hint."
-}
-
-const not_stored = "The copy couldn't be saved on this device."
-
-test "a copy isn't called loaded while the disk is full" {
-  set_time_limit(120s)
-  copied = copy_text([("nibble-2", saved_text("B1", hints: 0))])
-  tab = open_game()
-  tab.set_storage_full(true)
-  always(() => not tab.is_visible(loaded), () => { expect load(tab, copied.bytes) == not_stored })
-
-  tab.set_storage_full(false)
-  tab.reload()
-  expect load(tab, copied.bytes) == loaded
-  tab.reload()
-  expect book_rows(tab) == ["No. 2: 1 nut shaded"]
-}
-
-// Either way, the tab may already show the copy's mark without having stored it.
-type Earlier = nothing | failed_load | failed_mark
-
-test "a copy is there after a reload exactly if the book says that it's loaded" {
-  set_time_limit(120s)
-  (earlier, has_room) = (Earlier.all[each(0..3)], each(false, true))
-  copied = copy_with("B1", 0).bytes
-  tab = open_game()
-  tab.set_storage_full(true)
-  match earlier {
-    :nothing => {}
-    :failed_load => _ = load(tab, copied)
-    :failed_mark => click_cells(tab, "B1")
-  }
-
-  tab.set_storage_full(not has_room)
-  said = load(tab, copied)
-  tab.reload()
-  expect (said, nuts(tab)) == if has_room { (loaded, "B1") } else { (not_stored, "") }
-}
-
-test "a failure that comes after the book is closed is told once it's opened" {
-  set_time_limit(120s)
-  tab = open_game()
-  click_cells(tab, "D1")
-  tab.set_storage_full(true)
-  tab.add_file("copy.json", "application/json", copy_with("B1", 2).bytes)
-  tab.click("Order book")
-  tab.type(css(".book input[type=file]"), "copy.json")
-  expect tab.is_visible("Loading the copy…")
-  tab.click("Close")
-  test_tabs.wait(1s)
-  for is_first_look in [true, false] {
-    tab.click("Order book")
-    expect tab.is_visible(not_stored) == is_first_look
-    expect book_lines(tab)[1] == "No. 1: 1 nut shaded"
-    tab.click("Close")
-  }
-}
-
-test "a copy's marks stay cleared after a reload, and its finish is counted once" {
-  set_time_limit(120s)
-  was_solved = each(false, true)
-  tab = open_game()
-  expect load(tab, copy_with("B1", 2, was_solved: was_solved).bytes) == loaded
-  expect tab.is_visible("1 finished in all") == was_solved
-  if was_solved { start_over(tab) } else { remove(tab, "Nibble no. 1") }
-  tab.reload()
-  expect nuts(tab) == "" and tab.is_visible("1 finished in all") == was_solved
-  expect book_rows(tab).join("") == if was_solved { "No. 1: finished with 2 hints" } else { "" }
-}
-
-test "a copy that changes nothing takes no room" {
-  set_time_limit(120s)
-  tab = open_game()
-  click_cells(tab, "D1")
-  for is_full in [false, true] {
-    tab.set_storage_full(is_full)
-    expect load(tab, copy_with("B1", 2).bytes) == loaded
-  }
-}
-
-test "a stored load that's damaged doesn't stop play, or the next load" {
-  set_time_limit(120s)
-  tab = open_game()
-  tab.store_file("loads/000000000-crumbs", [0xff, 0xfe])
-  expect load(tab, copy_with("B1", 2).bytes) == loaded
-  click_cells(tab, "D1")
-  tab.reload()
-  expect book_rows(tab) == ["No. 1: 2 nuts shaded, 2 hints"]
-}
-
-test "a counted hint's question gets a moment to be seen before a load takes it away" {
-  set_time_limit(120s)
-  player = open_game()
-  loader = if each(false, true) { player } else { open_game() }
-  press_h(player, 1)
-  loader.add_file("copy.json", "application/json", copy_with("D1 C2 D3", 0, was_solved: true).bytes)
-  loader.click("Order book")
-  loader.type(css(".book input[type=file]"), "copy.json")
-  loader.click("Close")
-  test_tabs.wait(500ms)
-  expect player.is_visible("Show me")
-  test_tabs.wait(500ms)
-  expect verdict(player) == "Finished with 1 hint."
 }

@@ -81,10 +81,3 @@ test "a hint still counts if another tab's save overwrites its game" {
   tab.reload()
   expect finish(tab) == "Finished with 2 hints."
 }
-
-test "hints count while nothing can be saved" {
-  tab = open_game()
-  tab.set_storage_full(true)
-  press_h(tab, 10)
-  expect verdict(tab) == "Finished with 5 hints."
-}

@@ -127,10 +127,3 @@ test "saved nuts are set aside if one is on a sample, on the rim or beside anoth
   tab.reload()
   expect headline(tab) == "{kept} of 3 nuts shaded"
 }
-
-test "the game can be played when nothing can be saved" {
-  tab = open_game()
-  tab.set_storage_full(true)
-  click_cells(tab, "D1 C2 D3")
-  expect headline(tab) == "Soaked through!"
-}

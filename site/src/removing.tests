@@ -1,5 +1,6 @@
 // Taking a begun puzzle off the order book.
 import test_tabs { BrowserTab, css }
+import ./copying { load, loaded, saved_copy }
 import ./fixtures { saved_text }
 import ./playing {
   book_lines, book_rows, click_cells, marked_cells, open_game, press_h, remove, start_over, verdict,
@@ -212,4 +213,31 @@ test "a game that's damaged while the question shows doesn't get a known count" 
   for name in ["Clear", "Close", "Previous puzzle"] { tab.click(name) }
   click_cells(tab, "D1 C2 D3")
   expect verdict(tab) == "Finished."
+}
+
+test "a copy from after a removal gives no row, and one from before brings it back" {
+  set_time_limit(120s)
+  home = open_game("/?portion=feast&number=7", browser: "home")
+  click_cells(home, "B1 D2")
+  before = saved_copy(home)
+  remove(home, "Feast no. 7")
+  tab = open_game()
+  expect load(tab, saved_copy(home).bytes) == loaded and book_rows(tab).is_empty()
+  expect load(home, before.bytes) == loaded and book_rows(home) == ["No. 7: 2 nuts shaded"]
+  expect home.is_visible("B1, nut") and home.is_visible("D2, nut")
+}
+
+test "a removed puzzle's hints travel without a row, and don't end Undo there" {
+  set_time_limit(120s)
+  (home, tab) = (open_game("/", browser: "home"), open_game())
+  press_h(home, 1)
+  before = saved_copy(home)
+  remove(home, "Nibble no. 1")
+  expect load(home, before.bytes) == loaded and book_rows(home).is_empty()
+
+  click_cells(tab, "B1 B1")
+  expect load(tab, saved_copy(home).bytes) == loaded and book_rows(tab).is_empty()
+  expect tab.is_enabled("Undo")
+  click_cells(tab, "D1 C2 D3")
+  expect verdict(tab) == "Finished with 1 hint."
 }
