@@ -4,7 +4,7 @@ import random
 
 from support.chromium import open_tab
 from support.playing import (
-    REFUSE_READS, UNREAD, book_rows, free_cells, load_copy, nibble, save_copy, saved_game, says,
+    REFUSE_READS, UNREAD, book_rows, free_cells, load_copy, nibble, play, save_copy, saved_game, says,
     wait_for_games, write_copy,
 )
 
@@ -77,3 +77,17 @@ with open_tab() as tab:
         open_book(tab, number)
         row = next(row for row in book_rows(tab) if row.startswith(f"No. {number}:"))
         assert f" {count} hint" in row, (steps, count, row)
+
+# They add nothing to a finished puzzle, and bring back one that was removed.
+with open_tab() as tab:
+    play(tab, nibble(1), "D1 C2 D3")
+    open_book(tab, 2)
+    for name in ["Close", "Hint", "Order book", "Remove Nibble no. 2", "Clear"]:
+        tab.click(name)
+    tab.wait_for_saves()
+    assert book_rows(tab) == ["No. 1: finished unaided"]
+    take_unread_hints(tab, 1, 1)
+    for name in ["Next puzzle", "Hint"]:
+        tab.click(name)
+    open_book(tab, 1)
+    assert book_rows(tab) == ["No. 2: 0 nuts shaded, 2 hints", "No. 1: finished unaided"]

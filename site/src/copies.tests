@@ -1,7 +1,7 @@
 // Saving a copy, and what loading one does to the games.
 import test_tabs
 import ./copying { copy_with, load, loaded, saved_copy }
-import ./fixtures { saved_text }
+import ./fixtures { copy_text, saved_text }
 import ./playing {
   book_rows, click_cells, marked_cells, nuts, open_game, press_h, start_over, verdict,
 }
@@ -124,4 +124,49 @@ test "the last counted hint is still free in the browser that a copy goes to" {
   expect load(tab, saved_copy(home).bytes) == loaded
   press_h(tab, 1)
   expect book_rows(tab) == ["No. 1: 0 nuts shaded, 1 hint"]
+}
+
+test "a finish that's both mine and the copy's counts once, and another helping passes over each" {
+  set_time_limit(120s)
+  tab = open_game()
+  click_cells(tab, "D1 C2 D3")
+  copied = copy_text([
+    ("nibble-1", saved_text("D1 C2 D3", was_solved: true, hints: 0)),
+    ("nibble-2", saved_text("B1 C2 E3", was_solved: true, hints: 2)),
+  ])
+  expect load(tab, copied.bytes) == loaded
+  for is_reloaded in [false, true] {
+    if is_reloaded { tab.reload() }
+    expect tab.is_visible("2 finished in all")
+    expect book_rows(tab) == ["No. 1: finished unaided", "No. 2: finished with 2 hints"]
+  }
+
+  tab.click("Another helping")
+  expect tab.is_visible("Nibble no. 3")
+}
+
+test "a copy with no games is loaded, and leaves the hint and Undo alone" {
+  set_time_limit(120s)
+  empty = saved_copy(open_game("/", browser: "home"))
+  tab = open_game()
+  click_cells(tab, "D1")
+  tab.click("Hint")
+  expect load(tab, empty.bytes) == loaded and book_rows(tab) == ["No. 1: 1 nut shaded, 1 hint"]
+  expect tab.is_visible("Show me")
+  tab.click("Undo")
+  expect nuts(tab) == ""
+}
+
+test "a copy carries an amount that's penciled under a nut" {
+  set_time_limit(120s)
+  (home, tab) = (open_game("/", browser: "home"), open_game())
+  home.click("Pencil")
+  click_cells(home, "B1")
+  for name in ["1", "2", "Nut"] { home.click(name) }
+  click_cells(home, "B1")
+  expect load(tab, saved_copy(home).bytes) == loaded
+  tab.reload()
+  expect tab.is_visible("B1, nut")
+  click_cells(tab, "B1")
+  expect tab.is_visible("B1, penciled 12") and book_rows(tab) == ["No. 1: 0 nuts shaded"]
 }
