@@ -4,7 +4,8 @@ loaded only once it's stored."""
 from support import contrast
 from support.chromium import open_tab
 from support.playing import (
-    LOADED, STALL_DISK, book_rows, choose_copy, nibble, saved_game, says, write_copy,
+    LOADED, STALL_DISK, book_rows, choose_copy, nibble, open_book, saved_game, says, shade,
+    write_copy,
 )
 
 WARNING = "Your changes couldn't be saved on this device."
@@ -29,7 +30,7 @@ def expect_warning_to_be_legible(tab, *where):
 
 with open_tab() as tab:
     tab.visit(nibble(1), FILL_DISK)
-    tab.shade("D1")
+    shade(tab, "D1")
     tab.expect(says(WARNING), "a warning")
     for device in ["light", "dark"]:
         for is_high_contrast in [False, True]:
@@ -41,8 +42,7 @@ with open_tab() as tab:
 copied = write_copy({"nibble-2": saved_game(nuts="B1")})
 for ending, said, rows in [("abort", NOT_STORED, []), ("commit", LOADED, ["No. 2: 1 nut shaded"])]:
     with open_tab() as tab:
-        tab.visit(nibble(1), contrast.PRELUDE + STALL_DISK)
-        tab.click("Order book")
+        open_book(tab, prelude=contrast.PRELUDE + STALL_DISK)
         choose_copy(tab, copied)
         tab.expect("window.isWriting", "a write")
         contrast.photograph(tab)
@@ -51,6 +51,4 @@ for ending, said, rows in [("abort", NOT_STORED, []), ("commit", LOADED, ["No. 2
         tab.expect(says(said), said)
         contrast.photograph(tab)
         assert not contrast.faint(tab.run("wordsIn('.outcome')"))
-        tab.visit(nibble(1))
-        tab.click("Order book")
-        assert book_rows(tab) == rows
+        assert book_rows(open_book(tab)) == rows

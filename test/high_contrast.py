@@ -3,7 +3,7 @@
 read against it."""
 from support import contrast
 from support.chromium import open_tab
-from support.playing import SHAPES, free_cells, nibble, says
+from support.playing import SHAPES, free_cells, nibble, says, shade
 
 # Each text is noted instead of being painted, so the screen shows what's behind it.
 PRELUDE = contrast.PRELUDE + """
@@ -49,7 +49,7 @@ def check(tab, what, part="main"):
 
 with open_tab() as tab:
     tab.visit("/?portion=slice&number=1", PRELUDE)
-    tab.shade("B1")
+    shade(tab, "B1")
     texts = check(tab, "Slice no. 1")
     assert texts[:5] == ["1", "2", "3", "4", "gets 5"] and texts[-1] == "gets 2", texts
 
@@ -58,14 +58,13 @@ with open_tab() as tab:
 
     for portion in SHAPES:
         tab.visit(f"/?portion={portion}&number=9999", PRELUDE)
-        tab.shade(free_cells(tab)[0])
+        shade(tab, free_cells(tab)[0])
         check(tab, f"a {portion}")
 
     tab.visit(nibble(1), PRELUDE)
-    tab.shade("D1")
+    shade(tab, "D1")
     tab.click("Hint")
     check(tab, "a hint")
-    for name in ["C2", "D3"]:
-        tab.shade(name)
+    shade(tab, "C2 D3")
     tab.expect(says("Soaked through!"), "a finish")
     check(tab, "a finish")

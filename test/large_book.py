@@ -7,7 +7,9 @@ import sys
 import time
 
 from support.chromium import open_tab
-from support.playing import SHAPES, TITLE, load_copy, save_copy, write_copy
+from support.playing import (
+    SHAPES, TITLE, copied_games, load_copy, open_book, save_copy, saved_game, write_copy,
+)
 
 EACH = int(sys.argv[1]) if len(sys.argv) > 1 else 500
 
@@ -21,27 +23,21 @@ TIME_OPENING = """(async () => {
     return [performance.now() - start, document.querySelectorAll('.book li').length]
 })()"""
 
-
-def game(rows, columns, number):
-    marks = [[{"shade": "blank"} for _ in range(columns)] for _ in range(rows)]
-    marks[0][0]["shade"] = "pastry"
-    sheet = {"marks": marks}
-    return {"sheet": sheet, "was_solved": number % 2 == 0, "hints": 3, "hinted_on": sheet}
-
-
 games = {
-    f"{portion}-{number}": game(*shape, number)
-    for portion, shape in SHAPES.items()
+    f"{portion}-{number}": saved_game(portion, crosses="A1", was_solved=number % 2 == 0, hints=3)
+    for portion in SHAPES
     for number in range(1, EACH + 1)
 }
 
 # C3 is one of this puzzle's samples, which only baking it can show.
-games["nibble-1"]["sheet"]["marks"][2][2]["shade"] = "pastry"
+games["nibble-1"] = saved_game(crosses="A1 C3", hints=3)
+
+for game in games.values():
+    game["hinted_on"] = game["sheet"]
 
 with open_tab(is_timed=True) as tab:
     given = write_copy(games)
-    tab.visit("/?portion=feast&number=9999")
-    tab.click("Order book")
+    open_book(tab, "/?portion=feast&number=9999")
     start = time.monotonic()
     load_copy(tab, given)
     print(f"{len(games)} games were loaded in {time.monotonic() - start:.1f} s")
@@ -70,6 +66,5 @@ with open_tab(is_timed=True) as tab:
     tab.click("Clear")
     tab.expect("document.activeElement.ariaLabel == 'Remove Nibble no. 5'", "the focus to move on")
     print(f"a puzzle was removed in {time.monotonic() - start:.1f} s")
-    removed = expected["nibble-3"]
-    removed.update(sheet={"marks": [[{"shade": "blank"}] * 6] * 3}, is_removed=True)
-    assert json.loads(save_copy(tab).read_text())["games"] == expected
+    expected["nibble-3"].update(sheet=saved_game()["sheet"], is_removed=True)
+    assert copied_games(tab) == expected

@@ -7,7 +7,7 @@ import json
 
 from support.chromium import open_tab
 from support.playing import (
-    DEAFEN, free_cells, load_copy, nibble, save_copy, saved_game, wait_for_games, write_copy,
+    DEAFEN, copied_games, free_cells, load_copy, nibble, open_book, saved_game, write_copy,
 )
 
 EARLIER = ["nothing", "cross", "hint"]
@@ -20,6 +20,7 @@ COPIED = [
 ]
 MIXES = dict(enumerate(itertools.product(EARLIER, MOVES, COPIED), start=1))
 COPY = write_copy({f"nibble-{number}": saved_game(**mix[2]) for number, mix in MIXES.items()})
+ELSEWHERE = nibble(9999)
 
 
 def press(tab, selector):
@@ -53,18 +54,15 @@ def play_each(tab, moves):
     tab.wait_for_saves()
 
 
-def open_book(tab):
-    tab.visit(nibble(9999), DEAFEN)
-    tab.click("Order book")
-    wait_for_games(tab)
-
-
 def outcome(is_move_first, overlaps):
     with open_tab() as loader:
         player = loader.another()
 
+        def open_loader():
+            open_book(loader, ELSEWHERE, DEAFEN)
+
         def open_player():
-            open_book(player)
+            open_book(player, ELSEWHERE, DEAFEN)
             for name in ["Close", "Pastry"]:
                 player.click(name)
 
@@ -77,15 +75,14 @@ def outcome(is_move_first, overlaps):
 
         open_player()
         play_each(player, [(number, mix[0]) for number, mix in MIXES.items()])
-        open_book(loader)
+        open_loader()
         first, second = (move, load) if is_move_first else (load, move)
         (loader if is_move_first else player).run("isDeaf = true")
         first()
         if not overlaps:
-            open_book(loader) if is_move_first else open_player()
+            open_loader() if is_move_first else open_player()
         second()
-        open_book(player)
-        return json.loads(save_copy(player).read_text())["games"]
+        return copied_games(open_book(player, ELSEWHERE))
 
 
 in_turn = [outcome(is_move_first, overlaps=False) for is_move_first in [True, False]]

@@ -3,7 +3,8 @@
 pixels, none of it covers another or is cut off, and the page doesn't scroll sideways."""
 import itertools
 
-from support.chromium import open_tab
+from support.chromium import REDUCED_MOTION, open_tab
+from support.playing import SHAPES, shade
 
 # A page test can only read pixels, so this notes each text of the latest frame as it's painted. A
 # box is [left, top, right, bottom], in CSS pixels. A tag is a text on a rounded rectangle.
@@ -51,15 +52,10 @@ def holds(outer, inner):
     return all(outer[i] <= inner[i] and inner[i + 2] <= outer[i + 2] for i in (0, 1))
 
 
-def set_window(tab, width, height, pixel_ratio):
-    size = {"width": width, "height": height, "deviceScaleFactor": pixel_ratio}
-    tab.call("Emulation.setDeviceMetricsOverride", mobile=pixel_ratio > 1, **size)
-
-
 def check(tab, what):
     """Checks a tall phone, a short one, and a window that loses some width to its scroll bar."""
     for height, pixel_ratio in [(844, 3), (480, 2), (600, 1)]:
-        set_window(tab, 390, height, pixel_ratio)
+        tab.set_window(390, height, pixel_ratio, is_phone=pixel_ratio > 1)
         texts = tab.run("lettering()")
         canvas = tab.run("document.querySelector('canvas').getBoundingClientRect().toJSON()")
         where = f"{what}, {height} high"
@@ -83,7 +79,7 @@ def crowd(tab):
     """Shades nuts in stacks, so that most are tagged, and pencils two digits in every other cell."""
     for name in blank_cells(tab):
         if name[0] in "BEH":
-            tab.shade(name)
+            shade(tab, name)
     tab.click("Pencil")
     for name in blank_cells(tab):
         for button in [name, "8", "8"]:
@@ -101,22 +97,20 @@ def finish_by_hints(tab):
 
 with open_tab() as tab:
     # With reduced motion, a finished slice shows all its amounts at once.
-    still = {"name": "prefers-reduced-motion", "value": "reduce"}
-    tab.call("Emulation.setEmulatedMedia", features=[still])
+    tab.set_media(REDUCED_MOTION)
 
     tab.visit("/?portion=feast&number=7", PRELUDE)
-    for name in ["B1", "D2", "F3"]:
-        tab.shade(name)
+    shade(tab, "B1 D2 F3")
     texts = check(tab, "Feast no. 7")
     assert [it["text"] for it in texts if it["is_tag"]].count("9") == 1
     assert [it["text"] for it in texts if it["color"] == RED] == "0 11 0 12 0 5 5 4 2 8".split()
     assert [it["text"] for it in texts[:17]] == list("ABCDEFGHIJK123456")
 
-    set_window(tab, 1280, 800, 1)
+    tab.set_window(1280, 800)
     assert "gets 11" in [it["text"] for it in tab.run("lettering()")]
 
     tags = set()
-    for portion in ["nibble", "slice", "platter", "feast"]:
+    for portion in SHAPES:
         tab.visit(f"/?portion={portion}&number=9999", PRELUDE)
         crowd(tab)
         texts = check(tab, f"a crowded {portion}")

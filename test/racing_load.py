@@ -6,7 +6,7 @@ import time
 
 from support.chromium import open_tab
 from support.playing import (
-    LOADED, SHAPES, book_rows, choose_copy, expect_nuts, nibble, saved_game, says, wait_for_games,
+    LOADED, SHAPES, book_rows, choose_copy, expect_nuts, open_book, saved_game, says, shade,
     write_copy,
 )
 
@@ -20,7 +20,7 @@ OTHERS = {
 
 # Each move returns the row and the nuts that should follow, going by what it showed.
 def shade_a_blank_sheet(tab):
-    tab.shade("D1")
+    shade(tab, "D1")
     return "No. 1: 1 nut shaded, 4 hints", "D1"
 
 
@@ -46,9 +46,7 @@ def race(path, move, delay):
     with open_tab() as loader:
         player = loader.another()
         for tab in [loader, player]:
-            tab.visit(nibble(1))
-            tab.click("Order book")
-            wait_for_games(tab)
+            open_book(tab)
         player.click("Close")
         choose_copy(loader, path)
         time.sleep(delay)
@@ -56,15 +54,13 @@ def race(path, move, delay):
         loader.expect(says(LOADED), "a load")
         for tab in [loader, player]:
             tab.wait_for_saves()
-        player.visit(nibble(1))
-        player.click("Order book")
+        open_book(player)
         rows = [it for it in book_rows(player) if it.startswith("No. 1:")]
         assert rows == [row], (move.__name__, delay, rows)
         expect_nuts(player, nuts)
         if move is shade_a_blank_sheet:
             player.click("Close")
-            for name in ["C2", "D3"]:
-                player.shade(name)
+            shade(player, "C2 D3")
             player.expect(says("Finished with 4 hints."), "the copy's count")
 
 

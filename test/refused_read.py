@@ -2,13 +2,15 @@
 """If the browser won't read the saved games, the player is told and can play on, and nothing that
 they do replaces or removes one. Their hints still count."""
 from support.chromium import open_tab
-from support.playing import REFUSE_READS, UNREAD, expect_nuts, nibble, says
+from support.playing import (
+    REFUSE_READS, UNREAD, expect_nuts, expect_unread_book, nibble, play, says, shade,
+)
 
 REMOVE = "document.querySelector('[aria-label=\"Remove Nibble no. 1\"]')"
 
 
 def play_in_every_way(tab):
-    tab.shade("C2")
+    shade(tab, "C2")
     tab.click("Order book")
     tab.expect(f"{REMOVE}?.disabled", "a row that can't be removed")
     tab.click("Close")
@@ -19,20 +21,9 @@ def play_in_every_way(tab):
         expect_nuts(tab, nuts)
     for name in ["Pastry", "B2", "Pencil", "E3", "7", "Erase", "Hint", "Show me", "Nut"]:
         tab.click(name)
-    for name in ["D1", "C2", "D3"]:
-        tab.shade(name)
+    shade(tab, "D1 C2 D3")
     tab.expect(says("Soaked through!") + "&&" + says("1 finished in all"), "the puzzle to finish")
     tab.expect(says("Finished."), "an unknown count")
-
-
-def expect_book_to_warn(tab):
-    tab.click("Order book")
-    book = "document.querySelector('dialog')"
-    tab.expect(f"{book}?.innerText.includes(`{UNREAD}`)", "the book to warn")
-    disabled = f"[...{book}.querySelectorAll('button:disabled')].map(it => it.innerText.trim())"
-    assert tab.run(disabled) == ["Save a copy", "Load a copy"]
-    assert tab.run(f"{book}.querySelectorAll('li').length") == 0
-    tab.click("Close")
 
 
 with open_tab() as tab:
@@ -41,15 +32,15 @@ with open_tab() as tab:
     tab.click("Hint")
     assert not tab.run(says("Show me")) and not tab.run(says(UNREAD))
 
-    tab.visit(nibble(1))
-    tab.shade("B1")
-    tab.shade("D1")
-    tab.wait_for_saves()
+    play(tab, nibble(1), "B1 D1")
 
     for recovers in [True, False]:
         tab.visit(nibble(1), REFUSE_READS)
         tab.expect(says(UNREAD), "a warning")
-        expect_book_to_warn(tab)
+        tab.click("Order book")
+        expect_unread_book(tab)
+        assert tab.run("document.querySelectorAll('.book li').length") == 0
+        tab.click("Close")
         if recovers:
             tab.run("isRefusing = false")
         play_in_every_way(tab)

@@ -1,12 +1,10 @@
 #!/usr/bin/env python3
 """Loads in two tabs take turns, one that's cut off holds nothing up, and a saved copy has every load,
 even one that its tab hasn't heard of."""
-import json
-
 from support.chromium import open_tab
 from support.playing import (
-    DEAFEN, LOADED, STALL_DISK, book_rows, choose_copy, expect_nuts, load_copy, nibble, save_copy,
-    saved_game, says, write_copy,
+    DEAFEN, LOADED, STALL_DISK, book_rows, choose_copy, copied_games, expect_nuts, load_copy,
+    open_book, saved_game, says, shade, write_copy,
 )
 
 FIRST = write_copy({"nibble-1": saved_game(nuts="B1", hints=1), "nibble-2": saved_game(nuts="B1")})
@@ -15,21 +13,15 @@ DEAF = DEAFEN + "; isDeaf = true"
 BOTH_ROWS = ["No. 1: 1 nut shaded, 3 hints", "No. 2: 1 nut shaded"]
 
 
-def open_book(tab, prelude=""):
-    tab.visit(nibble(1), prelude)
-    tab.click("Order book")
-    return tab
-
-
 def stalled_loader(tab):
-    loader = open_book(tab.another(), STALL_DISK)
+    loader = open_book(tab.another(), prelude=STALL_DISK)
     choose_copy(loader, FIRST)
     loader.expect("window.isWriting", "a write")
     return loader
 
 
 with open_tab() as tab:
-    assert book_rows(open_book(tab, DEAF)) == []
+    assert book_rows(open_book(tab, prelude=DEAF)) == []
     loader = stalled_loader(tab)
     choose_copy(tab, SECOND)
     tab.expect(says("Loading the copy…"), "a second load")
@@ -44,9 +36,9 @@ with open_tab() as tab:
     assert book_rows(open_book(tab)) == []
     tab.click("Close")
     loader = stalled_loader(tab)
-    tab.shade("D1")
+    shade(tab, "D1")
     loader.close()
-    tab.shade("C2")
+    shade(tab, "C2")
     tab.click("Order book")
     load_copy(tab, SECOND)
     tab.wait_for_saves()
@@ -54,7 +46,7 @@ with open_tab() as tab:
 
 # A page that's served over plain HTTP has no locks.
 with open_tab() as tab:
-    assert book_rows(open_book(tab, DEAF)) == []
-    loader = open_book(tab.another(), "delete Navigator.prototype.locks")
+    assert book_rows(open_book(tab, prelude=DEAF)) == []
+    loader = open_book(tab.another(), prelude="delete Navigator.prototype.locks")
     load_copy(loader, FIRST)
-    assert list(json.loads(save_copy(tab).read_text())["games"]) == ["nibble-1", "nibble-2"]
+    assert list(copied_games(tab)) == ["nibble-1", "nibble-2"]

@@ -6,52 +6,39 @@ import json
 
 from support.chromium import open_tab
 from support.playing import (
-    REFUSE_READS, UNREAD, book_rows, free_cells, load_copy, nibble, play, save_copy, says,
+    REFUSE_READS, UNREAD, book_rows, expect_unread_book, free_cells, load_copy, nibble, open_book,
+    play, save_copy, says, shade,
 )
-
-
-def expect_book_to_be_shut(tab):
-    assert UNREAD in tab.run("document.querySelector('.book').innerText"), "expected a warning"
-    enabled = tab.run("""[...document.querySelectorAll('.book :is(.choices button, li .icon):enabled')]
-        .map(button => button.ariaLabel ?? button.innerText)""")
-    assert enabled == [], enabled
 
 
 def begin(tab, address):
     tab.visit(address)
-    tab.shade(free_cells(tab)[0])
+    shade(tab, free_cells(tab)[0])
     tab.wait_for_saves()
-
-
-def saved_games(tab):
-    return json.loads(save_copy(tab).read_text())["games"]
 
 
 with open_tab() as tab:
     play(tab, nibble(1), "D1 C2 D3")
     play(tab, nibble(2), "B1 D1")
     tab.visit(nibble(1), REFUSE_READS)
-    tab.shade("B1")
+    shade(tab, "B1")
     tab.click("Next puzzle")
-    tab.shade("C2")
+    shade(tab, "C2")
     tab.run("isRefusing = false")
     play(tab.another(), "/?portion=feast&number=7", "B1")
     tab.click("Order book")
     tab.expect(says("No. 7: 1 nut shaded"), "the games to be read")
-    expect_book_to_be_shut(tab)
+    expect_unread_book(tab)
 
-    tab.visit(nibble(1))
-    tab.click("Order book")
+    open_book(tab)
     saved = save_copy(tab)
 
 with open_tab() as tab:
-    tab.visit(nibble(1))
-    tab.click("Order book")
+    open_book(tab)
     load_copy(tab, saved)
     assert book_rows(tab) == ["No. 2: 2 nuts shaded", "No. 1: finished unaided", "No. 7: 1 nut shaded"]
 
-    # Whenever the browser refuses, and whatever is played meanwhile, any copy that the book offers
-    # is the same as one from a tab that has just read everything.
+    # Whenever the browser refuses, and whatever is played meanwhile, the book offers no copy.
     other = tab.another()
     moves = [["Pastry", "A1"], ["Hint"], []]
     for number, (move, is_late) in enumerate(itertools.product(moves, [False, True]), start=10):
@@ -68,7 +55,4 @@ with open_tab() as tab:
         begin(other, f"/?portion=platter&number={number}")
         tab.click("Order book")
         tab.expect(says(f"Platter: 0 finished (0 unaided), {number - 9} begun"), "the games to be read")
-        if tab.run("document.querySelector('.book .choices button:enabled') != null"):
-            other.click("Order book")
-            assert saved_games(tab) == saved_games(other), (move, is_late, "the copy isn't what's saved")
-        expect_book_to_be_shut(tab)
+        expect_unread_book(tab)

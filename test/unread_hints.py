@@ -4,8 +4,8 @@ import random
 
 from support.chromium import open_tab
 from support.playing import (
-    REFUSE_READS, UNREAD, book_rows, free_cells, load_copy, nibble, play, save_copy, saved_game, says,
-    wait_for_games, write_copy,
+    REFUSE_READS, UNREAD, book_rows, free_cells, load_copy, nibble, open_book, play, save_copy,
+    saved_game, says, shade, write_copy,
 )
 
 
@@ -21,30 +21,23 @@ def take_unread_hints(tab, number, count):
     take_hints(tab, count)
 
 
-def open_book(tab, number):
-    tab.visit(nibble(number))
-    tab.click("Order book")
-    wait_for_games(tab)
-
-
 with open_tab() as tab:
-    open_book(tab, 1)
+    open_book(tab)
     tab.click("Close")
     take_hints(tab, 3)
     tab.click("Order book")
     saved = save_copy(tab)
 
 with open_tab() as tab:
-    open_book(tab, 1)
+    open_book(tab)
     load_copy(tab, saved)
     tab.wait_for_saves()
     take_unread_hints(tab, 1, 2)
-    open_book(tab, 1)
+    open_book(tab)
     rows = book_rows(tab)
     assert rows == ["No. 1: 1 nut shaded, 5 hints"], rows
     tab.click("Close")
-    for name in ["D1", "C2", "D3"]:
-        tab.shade(name)
+    shade(tab, "D1 C2 D3")
     tab.expect(says("Finished with 5 hints."), "every hint to count")
 
     # In any order, a hint adds one and a copy leaves the larger count. A browser may also have a
@@ -58,7 +51,7 @@ with open_tab() as tab:
                 take_unread_hints(tab, number, taken)
                 count += taken
                 continue
-            open_book(tab, number)
+            open_book(tab, nibble(number))
             if step == "copy":
                 copied = rng.randint(0, count + 4)
                 load_copy(tab, write_copy({f"nibble-{number}": saved_game(hints=copied)}))
@@ -74,14 +67,14 @@ with open_tab() as tab:
             tab.wait_for_saves()
             if step == "forget":
                 tab.run("localStorage.removeItem('tally')")
-        open_book(tab, number)
+        open_book(tab, nibble(number))
         row = next(row for row in book_rows(tab) if row.startswith(f"No. {number}:"))
         assert f" {count} hint" in row, (steps, count, row)
 
 # They add nothing to a finished puzzle, and bring back one that was removed.
 with open_tab() as tab:
     play(tab, nibble(1), "D1 C2 D3")
-    open_book(tab, 2)
+    open_book(tab, nibble(2))
     for name in ["Close", "Hint", "Order book", "Remove Nibble no. 2", "Clear"]:
         tab.click(name)
     tab.wait_for_saves()
@@ -89,5 +82,5 @@ with open_tab() as tab:
     take_unread_hints(tab, 1, 1)
     for name in ["Next puzzle", "Hint"]:
         tab.click(name)
-    open_book(tab, 1)
+    open_book(tab)
     assert book_rows(tab) == ["No. 2: 0 nuts shaded, 2 hints", "No. 1: finished unaided"]

@@ -1,7 +1,8 @@
 #!/usr/bin/env python3
 """The picture comes back after the browser has wiped its canvases, as it does when the graphics
 driver restarts."""
-from support.chromium import open_tab
+from support.chromium import REDUCED_MOTION, open_tab
+from support.playing import nibble, shade
 
 # Some canvases are never put on the page, so each is noted as it's drawn on.
 PRELUDE = """
@@ -35,13 +36,11 @@ def spoiled_by_wipe(tab):
 
 with open_tab() as tab:
     # With reduced motion, every frame is the same.
-    still = {"name": "prefers-reduced-motion", "value": "reduce"}
-    tab.call("Emulation.setEmulatedMedia", features=[still])
-    tab.visit("/?portion=nibble&number=1", PRELUDE)
+    tab.set_media(REDUCED_MOTION)
+    tab.visit(nibble(1), PRELUDE)
     spoiled = {"a dry slab": spoiled_by_wipe(tab)}
 
-    for name in ["D1", "C2", "D3"]:
-        tab.shade(name)
+    shade(tab, "D1 C2 D3")
     spoiled["a soaked slab"] = spoiled_by_wipe(tab)
 
     tab.click("How to play")

@@ -12,6 +12,7 @@ import threading
 import time
 
 PATIENCE_SECONDS = 30
+REDUCED_MOTION = {"prefers-reduced-motion": "reduce"}
 
 
 class QuietHandler(http.server.SimpleHTTPRequestHandler):
@@ -80,6 +81,9 @@ class Tab:
         self.call("Page.removeScriptToEvaluateOnNewDocument", **added)
 
     def wait_for_saves(self):
+        """Until its records are on disk, a Stet page cancels `beforeunload`, so that the browser
+        asks before the tab is closed. This sends that event, which leaves nothing by itself, and
+        `dispatchEvent` returns true once the page no longer cancels it."""
         is_free_to_leave = "dispatchEvent(new Event('beforeunload', { cancelable: true }))"
         self.expect(is_free_to_leave, "every save to finish")
 
@@ -88,10 +92,14 @@ class Tab:
             .find(button => (button.ariaLabel ?? button.innerText.trim()) == {json.dumps(name)})
             .click()""")
 
-    def shade(self, name):
-        # A click does nothing until the page has heard about its saved games, so this tries again.
-        cell = f"document.getElementById('cell-{name}')"
-        self.expect(f"{cell}.ariaLabel.endsWith('nut') || {cell}.click()", f"{name} to be shaded")
+    def set_window(self, width, height, pixel_ratio=1, is_phone=False):
+        size = {"width": width, "height": height, "deviceScaleFactor": pixel_ratio}
+        self.call("Emulation.setDeviceMetricsOverride", mobile=is_phone, **size)
+
+    def set_media(self, features):
+        """Takes CSS's media features, by name, in place of any that were set before."""
+        listed = [{"name": name, "value": value} for name, value in features.items()]
+        self.call("Emulation.setEmulatedMedia", features=listed)
 
 
 @contextlib.contextmanager

@@ -1,4 +1,5 @@
 """Measures contrast on the screen itself, by WCAG's formula."""
+from .chromium import REDUCED_MOTION
 
 ENOUGH = 4.5
 
@@ -46,14 +47,9 @@ def faint(texts):
 
 def set_screen(tab, width, theme, is_high_contrast):
     """`theme` is "light" or "dark". Nothing moves, so any frame will do."""
-    size = {"width": width, "height": 800, "deviceScaleFactor": 2 if width < 400 else 1}
-    tab.call("Emulation.setDeviceMetricsOverride", mobile=False, **size)
-    features = {
-        "prefers-reduced-motion": "reduce",
-        "prefers-color-scheme": theme,
-        "forced-colors": "active" if is_high_contrast else "none",
-    }
-    tab.call("Emulation.setEmulatedMedia", features=[{"name": k, "value": v} for k, v in features.items()])
+    tab.set_window(width, 800, pixel_ratio=2 if width < 400 else 1)
+    forced_colors = "active" if is_high_contrast else "none"
+    tab.set_media({**REDUCED_MOTION, "prefers-color-scheme": theme, "forced-colors": forced_colors})
 
 
 def photograph(tab):

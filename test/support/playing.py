@@ -58,10 +58,16 @@ def expect_nuts(tab, names):
     tab.expect(f"{shaded} == '{names}'", f"the nuts to be '{names}'")
 
 
+def shade(tab, names):
+    """A click does nothing until the page has heard about its saved games, so this tries again."""
+    for name in names.split():
+        cell = f"document.getElementById('cell-{name}')"
+        tab.expect(f"{cell}.ariaLabel.endsWith('nut') || {cell}.click()", f"{name} to be shaded")
+
+
 def play(tab, address, nuts):
     tab.visit(address)
-    for name in nuts.split():
-        tab.shade(name)
+    shade(tab, nuts)
     tab.wait_for_saves()
 
 
@@ -75,9 +81,9 @@ def free_cells(tab):
 def saved_game(portion="nibble", nuts="", crosses="", was_solved=False, hints=0):
     rows, columns = SHAPES[portion]
     marks = [[{"shade": "blank"} for _ in range(columns)] for _ in range(rows)]
-    for shade, names in [("nut", nuts), ("pastry", crosses)]:
+    for kind, names in [("nut", nuts), ("pastry", crosses)]:
         for column, row in names.split():
-            marks[int(row) - 1][ord(column) - ord("A")]["shade"] = shade
+            marks[int(row) - 1][ord(column) - ord("A")]["shade"] = kind
     return {"sheet": {"marks": marks}, "was_solved": was_solved, "hints": hints}
 
 
@@ -87,8 +93,29 @@ def write_copy(games):
     return path
 
 
+def open_book(tab, address=nibble(1), prelude=""):
+    """Loads the page afresh, opens the book, and waits until it has the games."""
+    tab.visit(address, prelude)
+    tab.click("Order book")
+    wait_for_games(tab)
+    return tab
+
+
+# The rest need the book to be open.
+
+
+def expect_unread_book(tab):
+    """The book warns of an unread visit, and won't save a copy, load one or remove a puzzle."""
+    def names(selector):
+        found = f"[...document.querySelectorAll('.book {selector}')]"
+        return tab.run(f"{found}.map(button => button.ariaLabel ?? button.innerText.trim())")
+
+    assert UNREAD in tab.run("document.querySelector('.book').innerText"), "expected a warning"
+    assert names("button:disabled:not(li .icon)") == ["Save a copy", "Load a copy"]
+    assert names(":is(.choices button, li .icon):enabled") == []
+
+
 def wait_for_games(tab):
-    """This and the rest need the book to be open."""
     tab.expect("document.querySelector('.book .choices button:enabled')", "the games to be read")
 
 
@@ -118,3 +145,8 @@ def save_copy(tab):
         assert time.monotonic() < deadline, "expected a download"
         time.sleep(0.05)
     return path
+
+
+def copied_games(tab):
+    """Saves a copy, and returns its games by their keys."""
+    return json.loads(save_copy(tab).read_text())["games"]
