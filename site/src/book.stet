@@ -1,6 +1,6 @@
 // What the page says about the player's games.
 import ./bakery { Order, Portion, last_number }
-import ./pantry { SavedGame }
+import ./saved_game { SavedGame }
 
 pub data Entry { key order: Order, is_finished: Bool, nuts: Int, hints: Size? }
 

@@ -3,6 +3,7 @@ import icons { Icon }
 import uploads
 import ./game
 import ./loads
+import ./merging { is_clash }
 import ./oven
 import ./parcel
 
@@ -63,7 +64,7 @@ action load_copy(file: File) {
   }
 
   for order, copied in copies {
-    if game.game_of(order).clashes_with(copied, order.portion.shape()) { await oven.prepare(order) }
+    if is_clash(game.game_of(order), copied, order.portion.shape()) { await oven.prepare(order) }
   }
 
   @outcome = if await game.merge(copies) { :loaded } else { :not_stored }

@@ -1,5 +1,9 @@
 import ./cell { Cell, Shape }
+import ./saved_game { SavedGame }
+import ./sheet { Sheet }
 import ./slab { Slab }
+
+pub const nibble = Shape { rows: 3, columns: 6 }
 
 // The cell with a name such as "C2".
 pub fn at(name: Str) -> Cell { Cell { row: name[1] - '1', column: name[0] - 'A' } }
@@ -26,7 +30,7 @@ pub fn saved_text(
   was_solved: Bool = false,
   hints: Int? = none,
 ) -> Text {
-  cells = Shape { rows: 3, columns: 6 }.cells()
+  cells = nibble.cells()
   marks = cells.map(cell => if names.contains(cell.name()) { mark } else { `{"shade":"blank"}` })
   rows = List.filled_by(3, row => "[{marks[6 * row..6 * row + 6].join(",")}]")
   count = hints.map(it => `,"hints":` + "{it}") else ""
@@ -37,4 +41,16 @@ pub fn saved_text(
 pub fn copy_text(games: [(Str, Text)]) -> Text {
   members = games.map(((key, game)) => "\"{key}\":{game}")
   `{"title":"Syrup Through the Layers: an order book","games":{` + members.join(",") + "}}"
+}
+
+// A game with a nut at B1, unless it's blank, that has had a hint unless its count is 0.
+pub fn played(hints: Size?, is_blank: Bool = false) -> SavedGame {
+  var sheet = Sheet(nibble)
+  if not is_blank { sheet.shade(at("B1"), :nut) }
+  SavedGame { sheet, was_solved: false, hints, hinted_on: if hints == 0 { none } else { sheet } }
+}
+
+pub fn removed(take game: SavedGame) -> SavedGame {
+  game.remove(nibble)
+  game
 }

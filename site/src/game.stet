@@ -4,10 +4,14 @@ import storage
 import extra/undo
 import ./address
 import ./bakery { Order, Portion, bake }
+import ./counting { Tally, catch_up, count_hint }
 import ./hint { Hint }
 import ./loads
+import ./merging { CopiedGame, is_clash }
+import ./order_key { key_of, order_of }
 import ./oven
-import ./pantry { CopiedGame, Habits, PlayedGame, SavedGame, Tally, key_of, order_of }
+import ./pantry { Habits, PlayedGame }
+import ./saved_game { SavedGame }
 import ./sheet { Sheet }
 import ./tracing { Tracing }
 import ./trial { is_answer }
@@ -21,8 +25,6 @@ live habits = storage.slot("habits", Habits {})
 
 live games = storage.records<PlayedGame>("games", on.outside_change: drop_stale_history())
 
-// A game's save takes a moment, and may be refused or overwritten by another tab's. So each hint is
-// also tallied here, at once, or a reload could forget it and call the finish unaided.
 live tally = storage.slot("tally", Tally {}, shows_notice: false)
 
 // Games that were played while the saved ones couldn't be read. Saving one of these might replace
@@ -128,7 +130,7 @@ pub fn take_hint() -> Hint? {
   if @is_solved or @is_loading { return none }
   next = try hint.next_hint(@puzzle, @sheet)
   var game = @current
-  if game.count_hint() {
+  if count_hint(edit game) {
     (asked, count) = (@order, game.hints)
     if @can_save {
       @tally.change(it => it.add_hint(asked, count))
@@ -232,11 +234,7 @@ fn news_in(copies: Map<Order, SavedGame>) -> Map<Text, CopiedGame> {
 
     // Unless my games are all on disk, only the copy may bring this one back after a reload.
     if loaded == mine and @games.is_saved { continue }
-    clash = if mine.clashes_with(copied, order.portion.shape()) {
-      some((mine, loaded))
-    } else {
-      none
-    }
+    clash = if is_clash(mine, copied, order.portion.shape()) { some((mine, loaded)) } else { none }
 
     news[key_of(order)] = CopiedGame { game: copied, clash }
   }
@@ -247,9 +245,9 @@ fn news_in(copies: Map<Order, SavedGame>) -> Map<Text, CopiedGame> {
 fn merged(order: Order, mine: SavedGame, copied: CopiedGame) -> SavedGame {
   if copied.clash is some((before, after)) and before == mine { return after }
   theirs = copied.game
-  if not mine.clashes_with(theirs, order.portion.shape()) { return mine.merged_with(theirs) }
+  if not is_clash(mine, theirs, order.portion.shape()) { return merging.merge(mine, theirs) }
   baked = oven.clues_of(order)
-  mine.checked(baked).merged_with(theirs.checked(baked))
+  merging.merge(mine.checked(baked), theirs.checked(baked))
 }
 
 pub fn played_orders() -> List<Order> {
@@ -281,7 +279,7 @@ fn stored_game(order: Order) -> SavedGame {
     }
 
   if not game.sheet.is_sized(shape) { game = SavedGame.damaged(shape, game.was_solved) }
-  game.catch_up(@tally.value.of(order))
+  catch_up(edit game, @tally.value.of(order))
   for (_, copied) in loads.of(key, included_loads(key)) { game = merged(order, copy game, copied) }
 
   game

@@ -1,7 +1,7 @@
 import random
 import ./bakery { Order, Portion, bake }
 import ./fixtures { at }
-import ./pantry { SavedGame }
+import ./saved_game { SavedGame }
 
 fn scribble(puzzle: Puzzle, seed: Int) -> Sheet {
   var rng = random.new(seed), sheet = Sheet(puzzle.clues.shape)

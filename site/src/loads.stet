@@ -5,7 +5,7 @@ import browser
 import json { Json }
 import page
 import storage
-import ./pantry { CopiedGame }
+import ./merging { CopiedGame }
 
 const folder = "loads/"
 

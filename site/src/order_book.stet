@@ -7,8 +7,9 @@ import ./clues { Clues }
 import ./commands
 import ./copies { CopyButtons }
 import ./game
+import ./order_key { key_of }
 import ./oven
-import ./pantry { SavedGame, key_of }
+import ./saved_game { SavedGame }
 
 pub var is_open = false
 

@@ -1,7 +1,8 @@
 // The file that carries a copy of the games to another browser.
 import json { Json }
 import ./bakery { Order }
-import ./pantry { SavedGame, key_of, order_of }
+import ./order_key { key_of, order_of }
+import ./saved_game { SavedGame }
 
 const title = "Syrup Through the Layers: an order book"
 

@@ -1,9 +1,10 @@
+import ./counting { count_hint }
 import ./fixtures { at, copy_text, saved_text }
 
 fn two_games() -> Map<Order, SavedGame> {
   feast = Order { portion: :feast, number: 9999 }
   var games = Map<Order, SavedGame>(), game = SavedGame.unplayed(feast.portion.shape())
-  _ = game.count_hint()
+  _ = count_hint(edit game)
   game.sheet.pencil(at("K6"), 12)
   games[feast] = game
   games[Order {}] = SavedGame.damaged(Order {}.portion.shape(), true)
