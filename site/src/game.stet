@@ -7,7 +7,7 @@ import ./bakery { Order, Portion, bake }
 import ./counting { Tally, catch_up, count_hint }
 import ./hint { Hint }
 import ./loads
-import ./merging { CopiedGame, is_clash }
+import ./merging { CopiedGame, clash_between }
 import ./order_key { key_of, order_of }
 import ./oven
 import ./pantry { Habits, PlayedGame }
@@ -228,26 +228,16 @@ pub fn merge(copies: Map<Order, SavedGame>) -> Bool {
 // Leaves out the games that would change nothing, so that storage doesn't grow with every load.
 fn news_in(copies: Map<Order, SavedGame>) -> Map<Text, CopiedGame> {
   var news = Map<Text, CopiedGame>()
-  for order, copied in copies {
+  for order, game in copies {
     mine = stored_game(order)
-    loaded = merged(order, mine, CopiedGame { game: copied })
+    copied = CopiedGame { game, clash: clash_between(mine, game, order, oven.clues_of) }
 
     // Unless my games are all on disk, only the copy may bring this one back after a reload.
-    if loaded == mine and @games.is_saved { continue }
-    clash = if is_clash(mine, copied, order.portion.shape()) { some((mine, loaded)) } else { none }
-
-    news[key_of(order)] = CopiedGame { game: copied, clash }
+    if copied.merged_into(mine, order, oven.clues_of) == mine and @games.is_saved { continue }
+    news[key_of(order)] = copied
   }
 
   news
-}
-
-fn merged(order: Order, mine: SavedGame, copied: CopiedGame) -> SavedGame {
-  if copied.clash is some((before, after)) and before == mine { return after }
-  theirs = copied.game
-  if not is_clash(mine, theirs, order.portion.shape()) { return merging.merge(mine, theirs) }
-  baked = oven.clues_of(order)
-  merging.merge(mine.checked(baked), theirs.checked(baked))
 }
 
 pub fn played_orders() -> List<Order> {
@@ -280,7 +270,9 @@ fn stored_game(order: Order) -> SavedGame {
 
   if not game.sheet.is_sized(shape) { game = SavedGame.damaged(shape, game.was_solved) }
   catch_up(edit game, @tally.value.of(order))
-  for (_, copied) in loads.of(key, included_loads(key)) { game = merged(order, copy game, copied) }
+  for (_, copied) in loads.of(key, included_loads(key)) {
+    game = copied.merged_into(copy game, order, oven.clues_of)
+  }
 
   game
 }

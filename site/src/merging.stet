@@ -1,5 +1,7 @@
-// How a copy's game is merged with mine.
+// How a copy's game is merged with mine. `merge` is the rule, and the rest sees that a damaged
+// sheet does no harm, while baking as few puzzles as it can.
 import json { Json }
+import ./bakery { Order }
 import ./cell { Shape }
 import ./clues { Clues }
 import ./saved_game { SavedGame }
@@ -77,13 +79,43 @@ pub proof fn loading_does_no_harm(mine: SavedGame, copied: SavedGame, clues: Clu
   }
 }
 
-// A copy's game, as it's stored when the copy is loaded.
-pub data CopiedGame {
-  game: SavedGame,
+// My game as it was when a copy's clashed with it, and what the two made once they were checked.
+pub data Clash { mine: SavedGame, merged: SavedGame }
 
-  // If it clashed with mine, this has mine and what the two made, which saves baking the puzzle
-  // each time that it's read.
-  clash: (SavedGame, SavedGame)? = none,
+// Browsers already hold these as pairs.
+Clash is Json
+
+pub Clash is StandIn {
+  fn stand_in(self) -> (SavedGame, SavedGame) { (@mine, @merged) }
+  fn from_stand_in(take pair: (SavedGame, SavedGame)) -> Clash? {
+    Clash { mine: pair.0, merged: pair.1 }
+  }
 }
 
+// Checks and merges the two games if they clash. Only then does it ask for the puzzle's clues.
+pub fn clash_between(
+  mine: SavedGame,
+  copied: SavedGame,
+  order: Order,
+  clues_of: fn(Order) -> Clues,
+) -> Clash? {
+  if not is_clash(mine, copied, order.portion.shape()) { return none }
+  clues = clues_of(order)
+  Clash { mine, merged: merge(mine.checked(clues), copied.checked(clues)) }
+}
+
+// A copy's game, as a load stores it. It's merged with mine each time that it's read, so any clash
+// is kept with it, which saves baking the puzzle again.
+pub data CopiedGame { game: SavedGame, clash: Clash? = none }
+
 CopiedGame is Json
+
+pub fn CopiedGame.merged_into(
+  self,
+  mine: SavedGame,
+  order: Order,
+  clues_of: fn(Order) -> Clues,
+) -> SavedGame {
+  if @clash is some(kept) and kept.mine == mine { return kept.merged }
+  clash_between(mine, @game, order, clues_of)?.merged else merge(mine, @game)
+}

@@ -16,3 +16,8 @@ test "a game that's removed in a copy neither gives a row nor takes one" {
   loaded = merge(mine, removed(played(2)))
   expect loaded.is_begun() == mine.is_begun() and loaded.hints == 2
 }
+
+test "a clash is stored as a pair, with my game first" {
+  clash = Clash { mine: played(0), merged: played(2) }
+  expect json.encode(clash) == json.encode([played(0), played(2)])
+}
