@@ -5,6 +5,7 @@ import ./book
 import ./coach
 import ./commands
 import ./game
+import ./habits
 import ./hand
 import ./help { HelpButton }
 import ./menu { AnotherHelping, Menu }
@@ -111,13 +112,13 @@ view SyrupSwitch() {
       <input
         type="checkbox"
         role="switch"
-        checked={game.shows_syrup}
-        on.change={game.show_syrup(checked)}
+        checked={habits.shows_syrup}
+        on.change={habits.show_syrup(checked)}
       />
       "Run syrup over my guess"
     </label>
     <small>
-      if game.shows_syrup {
+      if habits.shows_syrup {
         {game.tracing.report(game.clues)}
       } else {
         "It's just you and the pencil."

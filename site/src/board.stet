@@ -4,6 +4,7 @@ import ./cell { Cell }
 import ./clues { Clues }
 import ./coach
 import ./game
+import ./habits
 import ./hand
 import ./layout
 import ./paint/scene { Easel, Overlay, Scene }
@@ -82,7 +83,7 @@ fn scene_at(seconds: F64, soaked_for: F64) -> Scene {
 fn overlay(soaked_for: F64) -> Overlay {
   if game.is_solved { return :soaking(game.tracing, soaked_for) }
   if coach.question is not none { return :hint(coach.trails, coach.targets) }
-  if game.shows_syrup { :guess(game.tracing) } else { :nothing }
+  if habits.shows_syrup { :guess(game.tracing) } else { :nothing }
 }
 
 fn describe_cell(cell: Cell) -> Text {

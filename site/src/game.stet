@@ -3,14 +3,15 @@ import format
 import storage
 import extra/undo
 import ./address
-import ./bakery { Order, Portion, bake }
+import ./bakery { Order, bake }
 import ./counting { Tally, catch_up, count_hint }
+import ./habits
 import ./hint { Hint }
 import ./loads
 import ./merging { CopiedGame, clash_between }
 import ./order_key { key_of, order_of }
 import ./oven
-import ./pantry { Habits, PlayedGame }
+import ./pantry { PlayedGame }
 import ./saved_game { SavedGame }
 import ./sheet { Sheet }
 import ./tracing { Tracing }
@@ -20,8 +21,6 @@ pub var history = undo.History<Sheet>.new()
 
 // The sheet as this tab last left it, which is where its history leads.
 var last_made: Sheet? = none
-
-live habits = storage.slot("habits", Habits {})
 
 live games = storage.records<PlayedGame>("games", on.outside_change: drop_stale_history())
 
@@ -33,7 +32,7 @@ var unsaved = Map<Text, SavedGame>()
 
 var was_ever_refused = false
 
-pub var order = address.requested_order() else @habits.value.recent.last() else Order {}
+pub var order = address.requested_order() else habits.last_order()
 
 // Whether this puzzle opened in place of a link's, until the next mark or change of puzzle.
 pub var is_stand_in = address.is_bad_link()
@@ -66,8 +65,6 @@ live own_finish_count =
   @games.all.count((key, played) => played.game.value.was_solved and not @other_finishes.has(key))
 
 pub live solved_count = if @is_loading { 0 } else { @own_finish_count + @other_finishes.size }
-
-pub live shows_syrup = @habits.value.shows_syrup
 
 task note_first_order { note_order() }
 
@@ -116,13 +113,9 @@ pub fn open(chosen: Order) {
 }
 
 fn note_order() {
-  opened = @order
-  address.show(opened)
-  @habits.change(it => it.remember(opened))
+  address.show(@order)
+  habits.remember(@order)
 }
-
-pub fn last_order_of(portion: Portion) -> Order { @habits.value.last_of(portion) }
-pub fn show_syrup(is_shown: Bool) { @habits.change(it => it.shows_syrup = is_shown) }
 
 // Gives the next hint, and counts it.
 pub fn take_hint() -> Hint? {

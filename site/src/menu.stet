@@ -3,6 +3,7 @@ import ./bakery { Order, Portion, last_number }
 import ./book { next_helping }
 import ./commands { serve }
 import ./game
+import ./habits
 import ./numbering { read_number }
 
 pub view Menu() {
@@ -74,7 +75,7 @@ view NumberBox() {
 }
 
 fn choose(portion: Portion) {
-  if portion != game.order.portion { serve(game.last_order_of(portion)) }
+  if portion != game.order.portion { serve(habits.last_order_of(portion)) }
 }
 
 pub view AnotherHelping() {
