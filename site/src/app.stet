@@ -10,13 +10,14 @@ import ./hand
 import ./help { HelpButton }
 import ./menu { AnotherHelping, Menu }
 import ./order_book { OrderBookButton }
+import ./pantry
 import ./toolbox { HistoryButtons, Toolbox }
 
 // Nothing on the page can start over unless the player has just agreed to it.
 claim before game.start_over() { dialog.confirm(accept: "Clear") returned true }
 
 // Nor can it remove a puzzle, unless the player has just agreed to remove that very one.
-claim before game.remove(order) {
+claim before pantry.remove(order) {
   any dialog.confirm(title: question, accept: answer) returned true {
     answer == "Clear" and question == "Take {order.name()} off the book and clear its marks?"
   }
@@ -48,7 +49,7 @@ view Page() {
         </p>
       }
       <Status/>
-      if not game.can_save {
+      if not pantry.can_store(game.order) {
         <p class="warning" role="alert">
           "Your saved games couldn't be read, so these marks won't be kept. Reload to try again."
         </p>
@@ -69,7 +70,7 @@ view Status() {
       <p>
         "You found all {game.sheet.nut_count()} nuts, and all {game.clues.puddles.sum()} drops are accounted for."
       </p>
-      <p class="verdict">"Finished{book.help_taken(game.current.hints)}."</p>
+      <p class="verdict">"Finished{book.help_taken(game.latest_checked.hints)}."</p>
     } else {
       <h2>"{game.sheet.nut_count()} of {game.hidden_nuts} nuts shaded"</h2>
       if hand.complaint is some(complaint) {

@@ -11,7 +11,7 @@ var latest: Advice? = none
 
 // Advice only holds for the sheet that it was given on, so it goes as soon as that changes, or
 // the puzzle is taken off the book.
-live advice = if @latest?.sheet == game.sheet and not game.current.is_removed {
+live advice = if @latest?.sheet == game.sheet and not game.latest_checked.is_removed {
   @latest
 } else {
   none
@@ -19,7 +19,7 @@ live advice = if @latest?.sheet == game.sheet and not game.current.is_removed {
 
 // Otherwise it would come back unasked, if the marks returned to what they were.
 task forget_stale_advice {
-  restart on game.sheet, game.current.is_removed
+  restart on game.sheet, game.latest_checked.is_removed
 
   @latest = @advice
 }

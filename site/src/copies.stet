@@ -5,6 +5,7 @@ import ./game
 import ./loads
 import ./merging { is_clash }
 import ./oven
+import ./pantry
 import ./parcel
 
 table Outcome | words: Str {
@@ -25,12 +26,12 @@ pub view CopyButtons() {
   }
 
   <div class="choices">
-    <button disabled={not game.has_all_games} on.click={await save_copy()}>
+    <button disabled={not pantry.has_all_games} on.click={await save_copy()}>
       <Icon name={icons.download}/>"Save a copy"
     </button>
     <uploads.FileButton
       multiple={false}
-      disabled={not game.has_all_games}
+      disabled={not pantry.has_all_games}
       on.files={for file in value { load_copy(file) }}
     >
       <Icon name={icons.upload}/>"Load a copy"
@@ -48,8 +49,8 @@ pub view CopyButtons() {
 fn save_copy() {
   // Another tab's load may be stored, and not yet read here.
   await loads.read()
-  if not game.has_all_games { return }
-  games = Map.of(game.played_orders(), order => (order, game.game_of(order)))
+  if not pantry.has_all_games { return }
+  games = Map.of(pantry.played_orders(), order => (order, pantry.latest_unchecked(order)))
   Files.download(Files.from_bytes("syrup-order-book.json", "application/json", parcel.pack(games)))
 }
 
@@ -64,7 +65,9 @@ action load_copy(file: File) {
   }
 
   for order, copied in copies {
-    if is_clash(game.game_of(order), copied, order.portion.shape()) { await oven.prepare(order) }
+    if is_clash(pantry.latest_unchecked(order), copied, order.portion.shape()) {
+      await oven.prepare(order)
+    }
   }
 
   @outcome = if await game.merge(copies) { :loaded } else { :not_stored }

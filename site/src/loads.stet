@@ -15,8 +15,8 @@ Load is Json { is_saved = true }
 // By the names of their files, from the first to be loaded.
 var loads = Map<Text, Load>()
 
-pub var is_loading = true
-pub var is_unavailable = false
+pub var is_waiting = true
+pub var is_refused = false
 pub live count = @loads.size
 
 pub live keys = @loads.values().flat_map(load => load.games.keys())
@@ -44,8 +44,8 @@ pub action read_soon() {
 }
 
 pub fn read() {
-  @is_unavailable = not await take_in_files()
-  @is_loading = false
+  @is_refused = not await take_in_files()
+  @is_waiting = false
 }
 
 fn take_in_files() -> Bool {

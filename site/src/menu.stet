@@ -5,6 +5,7 @@ import ./commands { serve }
 import ./game
 import ./habits
 import ./numbering { read_number }
+import ./pantry
 
 pub view Menu() {
   <nav class="setting" aria-label="Puzzles">
@@ -26,7 +27,7 @@ pub view Menu() {
       </button>
       <p>
         <b>{game.order.name()}</b>
-        if game.solved_count > 0 { <small>"{game.solved_count} finished in all"</small> }
+        if pantry.finish_count > 0 { <small>"{pantry.finish_count} finished in all"</small> }
       </p>
       <button class="ghost icon" aria-label="Next puzzle" on.click={serve(game.order.moved_by(1))}>
         <Icon name={icons.chevron_right}/>
@@ -80,7 +81,7 @@ fn choose(portion: Portion) {
 
 pub view AnotherHelping() {
   <div class="choices">
-    <button class="primary" on.click={serve(next_helping(game.order, game.finished_orders()))}>
+    <button class="primary" on.click={serve(next_helping(game.order, pantry.finished_orders()))}>
       "Another helping"<Icon name={icons.arrow_right}/>
     </button>
   </div>

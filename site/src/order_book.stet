@@ -9,6 +9,7 @@ import ./copies { CopyButtons }
 import ./game
 import ./order_key { key_of }
 import ./oven
+import ./pantry
 import ./saved_game { SavedGame }
 
 pub var is_open = false
@@ -22,7 +23,8 @@ pub view OrderBookButton() {
 }
 
 view OrderBook() {
-  live entries = game.played_orders().filter_map(order => entry_for(order, shown_game(order)))
+  live entries =
+    pantry.played_orders().filter_map(order => entry_for(order, latest_checked_so_far(order)))
 
   // The book can't wait for every puzzle to be baked, so it corrects a damaged game's row
   // afterward.
@@ -33,7 +35,7 @@ view OrderBook() {
       order = entry.order
       await oven.prepare(order)
       clues = oven.clues_of(order)
-      if not shown_game(order).suits(clues) { @misfits[order] = clues }
+      if not latest_checked_so_far(order).suits(clues) { @misfits[order] = clues }
     }
   }
 
@@ -56,7 +58,7 @@ view OrderBook() {
         <Icon name={icons.x}/>
       </button>
     </div>
-    if game.is_unread_visit {
+    if pantry.is_unread_visit {
       <p class="warning" role="alert">
         "Your saved games couldn't be read, so they may be missing here. Reload to try again."
       </p>
@@ -91,7 +93,7 @@ view Chapter(portion: Portion, listed: List<Entry>, on.remove: Order) {
                 id="remove-{key_of(entry.order)}"
                 class="ghost icon"
                 aria-label="Remove {entry.order.name()}"
-                disabled={not game.has_all_games}
+                disabled={not pantry.has_all_games}
                 on.click={on.remove(entry.order)}
               >
                 <Icon name={icons.trash_2}/>
@@ -104,10 +106,11 @@ view Chapter(portion: Portion, listed: List<Entry>, on.remove: Order) {
   </section>
 }
 
-fn shown_game(order: Order) -> SavedGame {
-  if order == game.order { return game.current }
-  saved = game.game_of(order)
-  if @misfits.get(order) is some(clues) { saved.checked(clues) } else { saved }
+// The open puzzle is always checked, and any other once `find_misfits` has reached it.
+fn latest_checked_so_far(order: Order) -> SavedGame {
+  if order == game.order { return game.latest_checked }
+  latest = pantry.latest_unchecked(order)
+  if @misfits.get(order) is some(clues) { latest.checked(clues) } else { latest }
 }
 
 fn choose(order: Order) {
@@ -117,7 +120,7 @@ fn choose(order: Order) {
 
 // The id of the button that removes this puzzle, or of what's nearest to it if that has gone.
 fn control_near(order: Order, listed: [Entry]) -> Text {
-  removable = listed.filter(entry => not entry.is_finished and game.has_all_games)
+  removable = listed.filter(entry => not entry.is_finished and pantry.has_all_games)
   match removable.first_where(entry => entry.order.number >= order.number) else removable.last() {
     some(entry) => "remove-{key_of(entry.order)}"
     none => "chapter-{order.portion.name}"
