@@ -1,4 +1,4 @@
-// The game in progress: which puzzle it is, and what the player has marked.
+// The game in progress: which puzzle is open, the player's moves in it, and Undo.
 import extra/undo
 import ./address
 import ./bakery { Order, bake }
@@ -6,9 +6,6 @@ import ./counting { count_hint }
 import ./habits
 import ./hint { Hint }
 import ./loads
-import ./merging { CopiedGame, clash_between }
-import ./order_key { key_of }
-import ./oven
 import ./pantry
 import ./saved_game { SavedGame }
 import ./sheet { Sheet }
@@ -125,27 +122,4 @@ fn keep(take game: SavedGame) {
 
 pub fn remove(order: Order) {
   if pantry.remove(order) and order == @order { @history.clear() }
-}
-
-// Merges a copy's games into these, all at once. Returns false, and changes nothing, unless they've
-// been stored.
-pub fn merge(copies: Map<Order, SavedGame>) -> Bool {
-  claim pantry.store never called
-
-  await loads.add(() => if pantry.has_all_games { news_in(copies) } else { none })
-}
-
-// Leaves out the games that would change nothing, so that storage doesn't grow with every load.
-fn news_in(copies: Map<Order, SavedGame>) -> Map<Text, CopiedGame> {
-  var news = Map<Text, CopiedGame>()
-  for order, game in copies {
-    mine = pantry.stored_unchecked(order)
-    copied = CopiedGame { game, clash: clash_between(mine, game, order, oven.clues_of) }
-
-    // Unless my games are all on disk, only the copy may bring this one back after a reload.
-    if copied.merged_into(mine, order, oven.clues_of) == mine and pantry.is_all_on_disk { continue }
-    news[key_of(order)] = copied
-  }
-
-  news
 }

@@ -5,7 +5,7 @@ import ./bakery { Order, Portion }
 import ./book { Entry, chapter, entry_for, totals }
 import ./clues { Clues }
 import ./commands
-import ./copies { CopyButtons }
+import ./copy_buttons { CopyButtons }
 import ./game
 import ./order_key { key_of }
 import ./oven

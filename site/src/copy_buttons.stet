@@ -1,26 +1,17 @@
 // The order book's buttons that save a copy of the games, and load one.
 import icons { Icon }
 import uploads
-import ./game
+import ./loading { Outcome }
 import ./loads
-import ./merging { is_clash }
-import ./oven
 import ./pantry
 import ./parcel
-
-table Outcome | words: Str {
-  loading     | "Loading the copy…"
-  loaded      | "The copy is loaded."
-  not_stored  | "The copy couldn't be saved on this device."
-  refused     | "That file isn't a copy of an order book."
-}
 
 var outcome: Outcome? = none
 
 pub view CopyButtons() {
   // A copy that couldn't be saved after the book was closed is reported when it's next opened.
   task forget_last_outcome {
-    if not load_copy.running and @outcome != :not_stored { @outcome = none }
+    if not start_load.running and @outcome != :not_stored { @outcome = none }
     on_exit(() => if @outcome == :not_stored { @outcome = none })
     await until false
   }
@@ -32,7 +23,7 @@ pub view CopyButtons() {
     <uploads.FileButton
       multiple={false}
       disabled={not pantry.has_all_games}
-      on.files={for file in value { load_copy(file) }}
+      on.files={for file in value { start_load(file) }}
     >
       <Icon name={icons.upload}/>"Load a copy"
     </uploads.FileButton>
@@ -55,20 +46,9 @@ fn save_copy() {
 }
 
 // It goes on if the book is closed.
-action load_copy(file: File) {
+action start_load(file: File) {
   queue if running
 
-  @outcome = :loading
-  copies = parcel.unpack(await Files.read_text(file) else "") else {
-    @outcome = :refused
-    return
-  }
-
-  for order, copied in copies {
-    if is_clash(pantry.latest_unchecked(order), copied, order.portion.shape()) {
-      await oven.prepare(order)
-    }
-  }
-
-  @outcome = if await game.merge(copies) { :loaded } else { :not_stored }
+  @outcome = :under_way
+  @outcome = await loading.load_copy(file)
 }

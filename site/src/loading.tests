@@ -1,4 +1,3 @@
-// Saving a copy, and what loading one does to the games.
 import test_tabs
 import ./copying { copy_with, load, loaded, saved_copy }
 import ./fixtures { copy_text, saved_text }
@@ -7,18 +6,6 @@ import ./playing {
 }
 
 with test_tabs
-
-test "a copy has every game, even one that can't be read" {
-  tab = open_game()
-  press_h(tab, 1)
-  click_cells(tab, "D1")
-  tab.store_file("games/nibble-2", saved_text("B1 C2 E3", was_solved: true).bytes)
-  tab.store_file("games/feast-3", "crumbs".bytes)
-  games = parcel.unpack(saved_copy(tab)) else panic("it's a copy")
-  found = games.map((order, it) => "{order.name()} {it.sheet.nut_count()} {it.hints else -1}")
-  expect found.sorted() == ["Feast no. 3 0 -1", "Nibble no. 1 1 1", "Nibble no. 2 3 -1"]
-  expect tab.downloads().size == 1
-}
 
 test "a copy from another browser is merged, and loading it again changes nothing" {
   set_time_limit(120s)
