@@ -28,6 +28,8 @@ data PlayedGame {
 
 PlayedGame is Json
 
+fn PlayedGame.was_solved(self) -> Bool { @game.value.was_solved }
+
 // How many times this tab has taken in games that were saved elsewhere.
 pub var outside_saves = 0
 
@@ -118,23 +120,22 @@ pub fn played_orders() -> List<Order> {
   Set.of(keys).keys().filter_map(key => order_of(key))
 }
 
-// A game is finished if any store says so. That's far quicker to find than piecing every game
-// together, which matters since the page's count of finishes follows each move.
-live finished_keys = if @is_waiting {
-  []
+// A game is finished if any store says so, which is far quicker to find than piecing it together.
+pub fn finished_orders() -> Set<Order> {
+  in_games = @games.all.keys().filter(key => @games.all[key].was_solved())
+  Set.of((in_games + @finished_elsewhere.keys()).filter_map(key => order_of(key)))
+}
+
+// This counts the same finishes without listing them, since it's worked out after every move.
+pub live finish_count = if @is_waiting {
+  0
 } else {
-  @finished_only_in_games + @finished_elsewhere.keys()
+  @finished_elsewhere.size
+    + @games.all.count((key, played) => played.was_solved() and not @finished_elsewhere.has(key))
 }
 
 live finished_elsewhere =
   Set.of(loads.finished_keys + @unsaved.keys().filter(key => @unsaved[key].was_solved))
-
-live finished_only_in_games = @games.all.keys()
-  .filter(key => @games.all[key].game.value.was_solved and not @finished_elsewhere.has(key))
-
-pub live finish_count = @finished_keys.size
-
-pub fn finished_orders() -> Set<Order> { Set.of(@finished_keys.filter_map(key => order_of(key))) }
 
 // `count` is the game's own, with the new hint.
 pub fn tally_hint(order: Order, count: Size?) {
