@@ -1,170 +1,240 @@
 # Syrup Through the Layers
 
-A logic puzzle, drawn on a canvas. Spoonfuls of syrup are poured over a slab of baklava. The syrup sinks straight through pastry, but a nut sends half to each side. From the puddles underneath and a few sampled cells, find the nuts.
+This is a logic puzzle that you play in a web page. Spoonfuls of syrup are poured over a slab of baklava. The syrup sinks straight through pastry, but a nut sends half to each side. From the puddles underneath and a few sampled cells, you find the nuts.
 
-    stet run --watch    # serves it at http://127.0.0.1:8080
-    stet release        # writes the site to site/dist
-    stet prove --thorough && stet test --thorough --scripts
+## Start it and play
 
-It's written in Stet, whose pages are experimental, and has only been tried in Chromium. The tests need Chromium, Node 22.15 or later, and Python 3.10 or later.
+The page is written in Stet, whose pages are experimental, and has only been tried in Chromium. With Node 22.15 or later, run this in the project's folder:
 
-## How to play
+    stet run --watch
 
-- **Click a cell** to shade a nut. The other tools cross off pastry and pencil in amounts. The keyboard works too, and "How to play" lists the keys.
-- **The syrup runs over your guess,** and each puddle and sample is ticked when it matches. The report under its switch counts any drops that are stuck on odd nuts. Turn it off for a harder game.
-- **A hint** follows the syrup backward and asks a question. "Show me" gives the reason below the question, and marks the answer. If one of your marks is wrong, the hint is about that first.
-- **There are four portions,** from Nibble to Feast, with 9,999 numbered puzzles in each. The arrows and the "Puzzle number" box go from one to another. The browser keeps your marks, and a puzzle's address opens the same puzzle for a friend.
-- **Each puzzle counts your hints,** up to its first finish. A hint counts when its question appears. "Show me" and the running syrup are free, and so is asking again with just the marks that you had at the last counted hint. Nothing lowers the count. The finished slip gives it, unless it's unknown, as it is for good if the game was damaged or saved before hints were counted.
-- **The order book** lists each portion's begun puzzles and then its finished ones, and a row opens its puzzle. A puzzle is finished once it has ever soaked, and until then it's begun if it has a mark or a counted hint, unless you've removed it since. "Another helping" opens the next number that isn't finished.
-- **The bin beside a begun row** takes that puzzle off the book and clears its marks, once you've chosen "Clear". It's back when you mark it or take a hint there. The hints that it has had still count.
-- **"Save a copy"** in the book downloads all your games, and **"Load a copy"** merges them into another browser's. A sheet with any mark stays as it is, and a blank one gets the copy's marks. A puzzle is finished if it's finished in either. Its count is the larger of the two, or unknown if either is.
+1. Open http://127.0.0.1:8080/?portion=nibble&number=1. On a first visit, the page says "0 of 3 nuts shaded".
+2. Click the cell in column D, row 1. The syrup parts round your nut, and the page says "3 of 6 puddles and 0 of 2 samples match."
+3. Click C2, and then D3. The slab turns gold, and the page says "Soaked through!" and "Finished unaided."
+4. Click "Order book". It lists "No. 1: finished unaided".
 
-## The rules that it keeps
+The other tools cross off pastry and pencil in amounts, and "Hint" helps if you're stuck. The keyboard works too, and "How to play" lists the keys.
 
-Proved, for every slab that the code can make:
+That's all that a player needs. The rest gives [what's proved](#whats-proved-and-whats-only-tested), [the rules](#the-rules), [the limits](#limits) and [a map of the code](#the-code).
 
-- Pastry passes on its syrup, and a nut passes half to the cell on each side and none straight down.
+## What's proved, and what's only tested
+
+The proofs cover how syrup flows, that each puzzle has one answer, that hints are true, and how one game is counted, listed, removed and merged with a copy. Each subject below lists its proved rules apart from the others, and nothing else is proved.
+
+A proof is about the function that applies a rule, for every input. It doesn't rule out a panic or an endless loop, and it follows a count of hints only up to 2^56. These jobs around the proved functions are only tested:
+
+- The buttons and keys pass your marks to those functions, and the page words their answers correctly.
+- The page stores the games and loads, finds them again, and writes and reads a copy's file.
+- The page counts each hint that it shows, and finds which puzzles are finished.
+- The page finds the loads that a game still needs, checks for damage before it merges them, and reuses a stored result.
+
+## The rules
+
+### The slab
+
+These are proved of every slab that the code can make:
+
+- Pastry passes on its syrup. A nut passes half to the cell on each side in its own layer, and none straight down. A cell's amount is what leaves it downward, so it counts those spills.
 - All amounts are whole drops, none is negative, and the puddles total exactly what was poured.
-- No nut is beside another, or in the first or last column.
 - Syrup reaches every nut, and in an even amount.
+- No nut is beside another, or in the first or last column.
 
-Proved about every puzzle:
+Those columns, the crust and the base are the rim, so the top and bottom rows can hold nuts. A sample is always pastry.
 
-- It has just one answer. A sheet wins exactly when its shaded cells are the hidden nuts.
+### Puzzles
+
+These are proved:
+
+- A guess wins exactly when it keeps the slab's rules and gives every puddle and sample. Only the hidden nuts do that, and crosses and penciled amounts play no part.
 - The solver, whose steps are the hints, never guesses. Each step is true of every slab that fits the clues.
-- The solver finds every nut. The proof leaves out any puzzle whose pastry is all sampled, but the run over every puzzle, below, covers them all.
+- In any puzzle that has some unsampled pastry, the solver finds every nut.
 
-Proved about play:
+These are only tested:
 
-- An answer is accepted exactly when it keeps the rules above and gives every puddle and sample.
-- A nut that you shade is refused exactly when it's in the first or last column or beside another, and your sheet then stays as it was. Refusing marks on a sample is only tested.
+- There are four portions, from Nibble to Feast, with 9,999 puzzles in each. A number always gives the same puzzle, which addresses and saved marks rely on.
+- Every puzzle can be baked without a panic, has a nut in every layer, and can be finished by the solver or by hints alone.
+
+### Going to a puzzle
+
+These are proved:
+
+- A typed number is accepted exactly when it's digits alone, with a value from 1 to 9999, ignoring leading zeros and spaces at either end. It's read as that value.
+- "Another helping" is the portion's next unfinished puzzle, going on from 9999 to 1. If all are finished, it's just the next.
+
+These are only tested:
+
+- The arrows go from puzzle to puzzle, and Enter in the "Puzzle number" box opens that number in the present portion. The present number changes nothing.
+- The box is emptied for each puzzle. Its refusal stays until a good number or a change of puzzle.
+- A puzzle's address opens the same puzzle for a friend, and moves their place.
+- A link that has a portion or a number, but names no puzzle, opens the puzzle that you were last on, or Nibble no. 1. The page says so until the next mark or change of puzzle.
+
+### Marking
+
+These are proved:
+
+- A sheet refuses a nut exactly when it's in the first or last column or beside another, and then stays as it was. So a guess may have a nut that's dry or odd, since one above it may still be missing.
 - Shading, penciling and erasing change just the one cell. Shading keeps its penciled amount, and penciling keeps its shade.
-- Whatever you shade, the guess's puddles and its stuck drops total exactly what was poured, and there's one stuck drop for each nut that gets an odd amount. That the report gives this count is only tested.
-- A typed number is accepted exactly when it's digits alone, with a value from 1 to 9999, once spaces are trimmed from its ends. It's read as that value. That the box then opens the puzzle is only tested.
-- Starting over and removing a puzzle both wait until you choose "Clear", and a removal's question names that puzzle. That they then clear it, that they change no other puzzle, and that nothing else wipes a sheet, are only tested.
-- A saved sheet is judged fit to load exactly when it's the puzzle's size and has no mark on a sample. Saving and loading it are only tested.
-- If any mark is wrong, the next hint points to a wrong one, and names its kind of mistake. No hint calls a right one wrong. "Show me" takes back just that shade or that amount.
-- Any other hint follows from the clues and your marks, and the amounts that it reasons from are right. "Show me" adds no wrong mark, and changes only what the hint found. That it marks all that was found is only tested, as are the hint's words, and that there's always another hint.
+- Each shaded nut that gets an odd amount holds back one drop. A guess's puddles and its stuck drops total exactly what was poured.
+- The page never starts over or removes a puzzle until you choose "Clear", and a removal's question names that puzzle.
 
-Proved about the picture:
+These are only tested:
+
+- A sample can't be marked.
+- The syrup runs over your guess, unless you turn it off for a harder game. A puddle or a sample is ticked when it matches, and a dry or odd nut is tagged. The report under the switch ends by counting any stuck drops.
+- "Start over" clears the sheet, and does nothing on a blank one. Neither it nor a removal changes another puzzle, and nothing else wipes a sheet.
+- In both of their questions, the focus begins on "Keep", and Escape means "Keep".
+- No key marks the slab or takes a hint while you're asked about clearing, while the book is open, or when it's typed in the number box.
+- Undo and Redo end when you change puzzles or reload, when another tab or a copy changes your puzzle's marks, or when that puzzle is removed.
+
+### Hints
+
+A hint follows the syrup backward and asks a question, and "Show me" answers it. These are proved:
+
+- If any mark is wrong, the next hint points to a wrong one, and names its kind of mistake. No hint calls a right one wrong. "Show me" takes back just that shade or that amount.
+- Any other hint follows from the clues and your marks, and the amounts that it reasons from are right. "Show me" adds no wrong mark, and changes only what the hint found.
+
+These are only tested:
+
+- There's always another hint, its words and figures are right, and "Show me" marks all that it found.
+- The question stays above its answer for as long as that shows, even if it finishes the puzzle.
+- A hint goes for good when the marks change or its puzzle is removed. Holding its key down takes just one step.
+
+### The count of hints
+
+Each puzzle has its own count. It's unknown if the game was damaged, or saved before hints were counted. These are proved:
+
+- Until the first finish, each hint adds one, unless you ask again with just the marks of the last counted hint. An unknown count stays unknown.
+- After any hint before that finish, even a free one, the count isn't 0 and the game has a row in the book.
+
+These are only tested:
+
+- A hint counts when its question appears. "Show me" and the running syrup are free. Hints in every tab add to one count.
+- Nothing lowers a count. So a finish is never called unaided if a hint came first, whatever you undo, clear, reload or load.
+- The finished slip gives the count, unless it's unknown.
+
+### The order book
+
+A puzzle is finished once it has ever soaked. Until then, it's begun if it has a mark, or has had a counted hint and isn't removed. These are proved:
+
+- A game has a row exactly when it's begun or finished.
+- A portion lists each of its rows once, begun and then finished, in order of number.
+
+These are only tested:
+
+- A row opens its puzzle. The present puzzle's row is bold, and an unaided finish has a star.
+- A puzzle with no marks and an unknown count is begun once it has had a hint since, and its row says "0 nuts shaded".
+- The arrows, Home and End go from row to row, and Page Up and Page Down from portion to portion. Tab stops at each bin too.
+- The book fits a window 390 pixels wide, and opens within a second with 2,000 games.
+
+### Removing a puzzle
+
+Only a begun row has a bin, which removes its puzzle. These are proved:
+
+- Removing an unfinished game leaves it a blank sheet and no row. It keeps its count, known or not, and the marks of its last counted hint, which is still free.
+- A finished game stays as it is.
+
+These are only tested:
+
+- A removal holds in every tab, and you stay on your puzzle. If another tab finishes the puzzle while you're being asked, "Clear" leaves it alone.
+- The row is back when you mark the puzzle or take a hint there. If it has had hints, the row then stays even if you undo the mark.
+- Whichever you answer, the book stays open with the focus in it. After a removal, the focus goes to the portion's next bin, or else its last, or else its heading.
+
+### Copies
+
+"Save a copy" in the book downloads all your games, and "Load a copy" merges them into another browser's. These are proved of each game:
+
+- Your sheet stays if it has any mark, and otherwise it takes the copy's. A finish on either side is kept. The count is the larger of the two, or unknown if either is.
+- Even if a sheet is damaged, a load changes no mark that you could see, and loading twice is the same as once.
+- Afterward, a game is begun only if it was begun here or in the copy. It has a row if either side has marks on an undamaged sheet.
+
+It's also proved that a load never calls the function that stores your moves. These are only tested:
+
+- You stay on your puzzle.
+- A file that's cut short or isn't a copy changes nothing. A sheet in a copy that doesn't fit its puzzle is treated as a damaged saved one.
+- A copy carries the marks of the last counted hint. Asking again with those is free in the other browser too, unless that has a last hint of its own.
+- A row that has only hints stays through a load, apart from one case under "Limits".
+- A puzzle that was removed in the copy brings its count but no row, and keeps any row that it has here.
+- A puzzle that you've removed gets its row back only if the copy has marks for it, has a finish, or has begun it with more hints than you've had.
+- The book says "Loading the copy…" while it works, and bakes only the puzzles that you've played and whose sheets differ.
+- A load is stored whole or not at all. Only once it's stored do its games show, and the book says "The copy is loaded." Otherwise it says "The copy couldn't be saved on this device.", at its next opening if you've closed it.
+- Only the games that a copy changes are stored, and they stay on the device.
+- Play is never held up for a load. If a move and a load overlap, even in two tabs, the outcome is as if one had followed the other. A move comes before any load that its tab hadn't yet heard of.
+- A load waits to show until a counted hint's question has had three quarters of a second, or you've made a move.
+
+### Saved games
+
+The browser keeps each puzzle's marks. It's proved that a saved sheet is judged fit exactly when it's the puzzle's size and has no mark on a sample.
+
+Two things are checked as the page runs. No unfit sheet is saved, and a saved sheet is ignored if it has a nut on the rim or beside another. These are only tested:
+
+- A damaged sheet shows blank, and the next mark or counted hint replaces it. Its game keeps any finish.
+- Only baking a puzzle shows a mark on a sample, and that takes up to 60 ms. So the book opens first, and then corrects such rows in the background, from the top.
+
+### Unread visits
+
+If the browser won't read the games, the page says "Your saved games couldn't be read", and that makes it an *unread visit*. It's proved that when such a visit's hints are added to an unfinished game's known count, they're added in full, and are then no longer owed. These are only tested:
+
+- You can still play, but those marks last only until a reload, and such a finish is just "Finished." A game that the browser wouldn't read is never saved over.
+- Each hint is noted, and added to the puzzle's count as soon as any tab can read that.
+- Until a reload, the page won't save a copy, load one or remove a puzzle, and the book keeps the warning, even if the games are read after all.
+
+### The picture
+
+These are proved:
 
 - The numeral for a spoon, a puddle, a sample, a penciled cell or a soaked one is the amount that the drawing code was given for it.
 - A red figure is your guess's amount at a puddle or a sample that it doesn't match.
 
-That the drawing code is given the right amounts, and that each figure shows up in the right place, are only tested, for a few.
+These are only tested:
 
-Proved about the count, the book, removals and copies, for one puzzle's game at a time:
-
-- Until the first finish, each hint adds one to the count, unless you ask again with the marks of the last counted hint. An unknown count stays unknown. After any hint before that finish, the count isn't 0 and the game has a row. That the page counts each hint that it shows, and that nothing else lowers the count, are only tested.
-- A game has a row exactly when it's finished, or has a mark, or has a counted hint and isn't removed. A portion lists each of its rows once, begun and then finished, in order of number. Finding the games, and the rows' words and totals, are only tested.
-- Removing an unfinished game leaves it a blank sheet, no row and the same count. A finished one stays as it is. That its hints give it a row again once you've marked it, even if you undo the mark, is only tested.
-- "Another helping" is the portion's next unfinished puzzle, or just the next if all are finished. Finding which are finished is only tested.
-- Loading a copy keeps your sheet if it has any mark, and otherwise takes the copy's. It keeps a finish from either side, and the larger count, which is unknown if either is. Even if a sheet is damaged, it changes no mark that you could see, and loading it again changes nothing.
-- After a load, a game is begun only if it was begun here or in the copy. It has a row if either side has marks on an undamaged sheet. A row with only hints should stay too, but that isn't proved, and "Limits" below has a case where it goes. Whether a copy's hints bring back a removed row is only tested.
-- An unread visit's hints are added in full to an unfinished game's known count, and are then no longer owed. That the page notes each one, and adds them once the games are read, is only tested.
-
-Storing the games and the loads, finding the loads that a game still needs, reusing a load's stored result, writing and reading a copy's file, and play in an unread visit, are only tested.
-
-The proofs don't rule out a panic or an endless loop. Apart from the wait for "Clear", they don't cover the page's buttons and keys, or the words that it shows.
-
-Only tested:
-
-- A number always gives the same puzzle, which addresses and saved marks rely on. The gate pins the first hundred and the last of each portion.
-- A puzzle has a nut in every layer, can be baked without a panic, and can be finished by hints alone. The gate tries 40 of each portion, where a separate search also counts the answers, and follows the hints from a scribbled sheet in eight.
-- The words of every kind of hint, with their figures.
-- The page passes your marks to those rules, and its controls, words, notices, Undo and saving work, in one tab or several.
-- No key marks the slab or takes a hint while you're asked about clearing it.
-- A game that the browser wouldn't read is never saved over, and the picture comes back if the browser wipes its canvases. The scripts in test/ cause both faults in Chromium.
-- An unread visit saves no copy, loads none and removes nothing. A script in test/ has the browser refuse as the page opens or later, and then relent.
-- A move and a load that overlap give the same games as one of their two orders. A script in test/ tries 48 mixes of an earlier game, a move and a copied game. Others race a real load of 2,000 games, load in two tabs at once, and close a tab in the middle of its load.
-- A copy that's called loaded is there after a reload, and one that couldn't be saved isn't, even if the disk refuses it only at the last moment.
-- The book's keys and focus, its fit at 390 pixels, and that a copy that's cut short anywhere is refused. A script in test/ saves and loads 2,000 games, times the book's opening, and removes one.
-- The picture. Tests read back pixels of the nuts, samples, streams, ticks and gold in every portion, and of the puddles, hint trails, red figures and a few numerals in a Nibble.
-- The lettering at 390 pixels. A script in test/ measures every text that's painted, on a crowded sheet and a soaked one of each portion, in the fonts of the machine that runs it.
-- Contrast. Scripts in test/ measure it in screenshots, for Chromium's two high-contrast themes, and for the warning of a failed save over each dialog.
-
-Checked at run time: a saved sheet is ignored as it's read if it has a nut on the rim or beside another, and no sheet is saved that's the wrong size or has a mark on a sample.
-
-**The run over every puzzle** makes the first two of those tests on all 39,996, from clean sheets, and checks that the solver finishes each. It takes about seven minutes on four cores, so the gate leaves it out. Run it after any change to the generator, the solver or the hints:
-
-    stet run slow/every_puzzle.stet
-
-## Where the brief was silent
-
-The owner has settled these:
-
-- The rim is the crust, the base, and the first and last columns. So the top and bottom rows of cells can hold nuts.
-- Every number keeps its puzzle. So the Nibbles stay as they are, though they have only 26 layouts of nuts, and nine are exact repeats.
-- Each shaded nut that gets an odd amount holds back one drop. The report ends by counting those, so a guess's puddles and its stuck drops total exactly what was poured.
-- "Start over" asks before it clears any mark, and only "Clear" clears them. The focus begins on "Keep", Escape means "Keep", and no key marks the slab or takes a hint meanwhile. On a blank sheet it does nothing.
-- A friend's link moves your place. One that has a portion or a number, but names no puzzle, opens the puzzle that you were last on, or Nibble no. 1. It says so until the next mark or change of puzzle.
-- Enter in the "Puzzle number" box opens that number in the present portion. It takes digits alone, from 1 to 9999, ignoring leading zeros and spaces at either end. The present number changes nothing, and keys typed in the box never mark the slab or take a hint.
-- A damaged saved sheet shows blank, and the next mark replaces it.
-- A hint's question stays above its answer for as long as that shows, even if it finishes the puzzle.
+- The drawing code is given the right amounts, and puts each figure in the right place.
 - In a window 390 pixels wide, every figure, letter and tag on the board is in a font of at least 10 CSS pixels. None covers another or is cut off, and the page doesn't scroll sideways. The word "gets" goes where it doesn't fit.
-- The warning of a failed save has a contrast of at least 4.5 to 1, whichever dialog is open.
 - In a high-contrast theme, light or dark, every figure and letter that's drawn straight on the page's background has a contrast of at least 4.5 to 1. The picture keeps a dark backing there, so its red figures stay red.
-- A finish is never called unaided if a hint came first, whatever you undo, clear, reload or load. Hints in every tab add to one count.
-- Loading a copy never takes away or changes a mark, loses a finish or lowers a count, and loading it twice is the same as once. You stay on your puzzle, whose Undo ends only if its marks change.
-- If you play in one tab while another loads a copy, the outcome is as if your move and the load had come one after the other. Play is never held up for a load.
-- The book says "The copy is loaded." only once it's stored, and otherwise "The copy couldn't be saved on this device."
-- A file that's cut short or isn't a copy changes nothing. A sheet in a copy that doesn't fit its puzzle is treated as a damaged saved one.
-- No key marks the slab or takes a hint while the book is open. It fits a window 390 pixels wide, and opens within a second with 2,000 games.
-- An *unread visit* is one in which the page has said "Your saved games couldn't be read". Until it's reloaded, it won't save a copy, load one or remove a puzzle, and its book keeps the warning, even if the games are read after all.
-- "Another helping" goes on from 9999 to 1, and opens the next number if all are finished.
-- If the browser will store nothing at all, a hint is still given, and counted until the page is reloaded. After that nothing records it, so a later finish could be called unaided. It's remembered if the browser refuses only the saved games.
-- A puzzle with no marks and an unknown count is begun once it has had a hint since, and its row says "0 nuts shaded".
-- Only a begun puzzle can be removed from the book. Nothing is removed until you choose "Clear", and no other puzzle changes. The focus begins on "Keep", Escape means "Keep", and either way the book stays open with the focus in it.
-- A removal holds in every tab. You stay on your puzzle, and if that's the one removed, its hint is put away and its Undo and Redo end.
-- A copy that's saved after a removal gives that puzzle no row in another browser. Loading one that has marks for it brings them in, and the row returns.
-
-These were chosen in building it:
-
-- A nut spills into the cells beside it in its own layer. A cell's amount is what leaves it downward, so it counts those spills. A sample is always pastry.
-- A guess may put a nut where it's dry or gets an odd amount, since a nut above it may still be missing. It's tagged.
-- Crosses and penciled amounts are notes, and don't count toward finishing.
-- Undo's history ends when you change puzzles, reload, or change the same puzzle in another tab.
-- A hint goes for good when the marks change. Holding its key down takes just one step.
-- The number box is emptied for each puzzle. Its refusal stays until a good number or a change of puzzle.
-- Lettering grows wherever the board is drawn small, until a cell has no more room. So a Feast's falls below 10 pixels in a window that's less than about 360 wide.
-- If the browser won't read the saved games, the page says so. You can still play, but those marks last only until a reload. Such a finish is just "Finished.", and its hints are added to the puzzle's count as soon as any tab can read that.
-- A damaged game keeps its finish, unless it can't be read at all (see "Limits"). A counted hint replaces its sheet, as a mark does.
-- Only baking a puzzle shows whether a saved sheet has a mark on a sample, and that takes up to 60 ms. So the book opens first, and then corrects such a row as it checks them in the background, from the top. Loading a copy bakes only the puzzles that you've played and whose sheets differ, and says "Loading the copy…" meanwhile.
-- A load is stored whole or not at all, and its games show only once it's stored. If it fails after you've closed the book, the book says so when it's next opened.
-- A load is stored apart from your own moves, and the two are merged as they're read. So a move comes before any load that its tab hadn't yet heard of. A load waits to show until a counted hint's question has had three quarters of a second. Only the games that a copy changes are stored, and they stay on the device.
-- A copy carries the marks of the last counted hint, so asking again with those is free there too, unless that browser has a last hint of its own.
-- A removed puzzle keeps its count, known or not, and a copy carries that, since nothing lowers a count. Its last counted hint is still free, and even that brings the row back.
-- A copy with no marks for a removed puzzle brings its row back only if it has a finish, or is begun with more hints than you've had here. A puzzle that was removed in the copy keeps any row that it has here.
-- If another tab finishes a puzzle while you're asked about removing it, "Clear" leaves it alone.
-- After a removal, the focus goes to the portion's next bin, or else its last, or else its heading.
-- In the book, the arrows, Home and End go from row to row, and Page Up and Page Down from portion to portion. Tab stops at each bin too. The present puzzle's row is bold, and an unaided finish has a star.
+- The warning of a failed save has that contrast too, whichever dialog is open.
+- The picture comes back if the browser wipes its canvases.
 
 ## Limits
 
-The owner has accepted these:
-
+- The Nibbles have only 26 layouts of nuts, and nine are exact repeats. They stay so, since every number keeps its puzzle.
+- Lettering grows wherever the board is drawn small, but only until a cell has no more room. So a Feast's falls below 10 pixels in a window that's less than about 360 wide.
+- A second tap half a second after the first is a real tap, whatever is under it by then, be that "Hint" or "Clear".
+- A saved game that can't be read at all, as when it has a nut on the rim, loses its finish. It falls back on any marks and finish that loaded copies brought it.
+- If the browser will store nothing at all, a hint is still given, and counted until a reload. After that nothing records it, so a later finish could be called unaided.
 - Marks that an unread visit couldn't save stay in that tab until its reload, even if another tab removes the puzzle.
 - A row whose only hints came in an unread visit may go when a copy makes its count unknown.
-- A saved game that can't be read at all, as when it has a nut on the rim, loses its finish. It falls back on any marks and finish that loaded copies brought it.
-- A second tap half a second after the first is a real tap, whatever is under it by then, be that "Hint" or "Clear".
-
-There's no gap in which a move and a load can overwrite each other. But a browser only lets two loads take turns if the page is served over HTTPS, or from localhost. Otherwise, if two tabs load different marks for one blank sheet at the same time, each may show its own until a reload keeps one. No finish or count is lost by that.
-
-A tab that's still open from a version before loads were stored apart doesn't see new loads until it's reloaded.
+- Two loads take turns only if the page is served over HTTPS or from localhost. Otherwise, if two tabs load different marks for one blank sheet at the same time, each may show its own until a reload keeps one. No finish or count is lost by that.
+- A tab that's still open from a version before loads were stored apart doesn't see new loads until it's reloaded.
 
 ## The code
 
-The page is all in site/src, with tests beside the files that they check.
+The page is all in site/src.
 
 | Part | Files |
 |-|-|
-| The rules | syrup, slab, sheet, trial |
-| Making puzzles | cell, clues, sampling, bakery |
+| The slab and the sheet | syrup, slab, sheet, trial |
+| Making puzzles | cell, clues, sampling, bakery, and oven for those that aren't open |
 | Checking puzzles, for tests and the slow run | audit |
 | Deduction and hints | knowledge, stretch, deduce, hint, wording, trail |
-| The page's state | game, hand, coach, commands, pantry, address, numbering |
-| The order book and its copies | book, parcel, loads, oven |
+| The rules for a saved game | saved_game, counting, merging, book |
+| The open puzzle | game, hand, coach, commands, address, numbering |
+| What the browser keeps | pantry, loads, habits, order_key |
+| Loading a copy, and its file | loading, parcel |
 | The picture | layout, tracing, streams, paint/ |
-| The views | app, board, toolbox, menu, help, order_book, copies |
+| The views | app, board, toolbox, menu, help, order_book, copy_buttons |
+
+To see how a game is read, start at pantry.stet. To follow a load, start at loading.stet.
 
 It uses Stet's look, icons, dialog, shortcuts, list_keys, uploads' file button and extra/undo. extra/data_table is left out, since the book's rows are sentences in a fixed order, with no columns. Toasts are left out, since a refusal or a hint has to stay beside the slab while you think about it. Tooltips are left out, since the tools are labeled and the keys are in the help.
+
+### The tests
+
+The tests need Chromium and Python 3.10 or later as well. The first line here is the gate, which every change has to pass.
+
+    stet prove --thorough && stet test --thorough --scripts
+    stet run slow/every_puzzle.stet    # about seven minutes on four cores
+    stet release                       # writes the site to site/dist
+
+- Most tests lie beside the files that they check. removing, full_disk and overlapping_load each follow one subject through the page, and fixtures, playing and copying hold the shared helpers.
+- The gate pins the first hundred puzzles and the last of each portion. It looks for flaws in 40 of each, where a separate search counts the answers, and follows the hints from a scribbled sheet in eight. The slow run pins all 39,996 and looks for flaws in each, so run it after any change to the generator, the solver or the hints.
+- Tests read back pixels of the nuts, samples, streams, ticks and gold in every portion, and of the puddles, hint trails, red figures and a few numerals in a Nibble.
+- The scripts in test/ drive the built page in Chromium, with the helpers in test/support. They refuse reads and writes, wipe canvases, race loads against moves and each other, and time a book of 2,000 games. They also measure contrast, and the lettering in the fonts of the machine that runs them.

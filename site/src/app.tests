@@ -1,11 +1,21 @@
 import test_tabs { css, open_tab }
-import ./playing { cell, click_cells, next_frame, open_game }
+import ./playing { book_rows, cell, click_cells, headline, next_frame, open_game, verdict }
 
 with test_tabs
 
 test "the page opens on the first nibble" {
   tab = open_tab("/")
   expect tab.name_of(css("canvas")) == "Spoonfuls: 7, 5, 6, 4, 7, 2. Puddles: 7, 9, 2, 0, 11, 2."
+}
+
+test "README.md's example runs as it's shown" {
+  tab = open_game("/?portion=nibble&number=1")
+  expect headline(tab) == "0 of 3 nuts shaded"
+  click_cells(tab, "D1")
+  expect tab.is_visible("3 of 6 puddles and 0 of 2 samples match.")
+  click_cells(tab, "C2 D3")
+  expect headline(tab) == "Soaked through!" and verdict(tab) == "Finished unaided."
+  expect book_rows(tab) == ["No. 1: finished unaided"]
 }
 
 test "the rules show an example, and keys don't reach the slab behind them" {

@@ -28,6 +28,17 @@ test "an unaided finish stays in the book, whatever comes after it" {
   expect book_rows(tab) == ["No. 1: finished unaided"]
 }
 
+test "the present puzzle's row and an unaided finish are picked out" {
+  tab = open_game("/?portion=nibble&number=2")
+  for (number, hints) in [(1, 0), (2, 1)] {
+    tab.store_file("games/nibble-{number}", saved_text("", was_solved: true, hints: hints).bytes)
+  }
+
+  tab.click("Order book")
+  expect tab.texts(css(".book .unaided")) == ["No. 1: finished unaided"]
+  expect tab.texts(css(".book [aria-current=true]")) == ["No. 2: finished with 1 hint"]
+}
+
 test "a begun puzzle's row has its nuts and its hints" {
   set_time_limit(120s)
   tab = open_game()
